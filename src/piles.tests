@@ -1,0 +1,20 @@
+// The tests' plain model of a tray: a pile that lists each piece by itself, in any order.
+import ./trays { Item, Tray }
+
+// With so few instruments, generated piles often overlap and have duplicates.
+pub type Piece = Int where 1 <= it <= 6
+pub type Pile = List<Piece>
+
+pub fn tray_of(pile: [Piece]) -> Tray {
+  Tray(Set.of(pile).map(piece => Item { instrument: piece, quantity: pile.count(p => p == piece) }))
+}
+
+// Pairs off equal pieces one at a time, and counts those that are left on both sides.
+pub fn plain_differences(bench: [Piece], recipe: [Piece]) -> Int {
+  var spare = copy bench, missing = 0
+  for piece in recipe {
+    if spare.find(piece) is some(at) { _ = spare.remove(at) } else { missing += 1 }
+  }
+
+  spare.size + missing
+}
