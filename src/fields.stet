@@ -1,0 +1,61 @@
+// The names and quantities that people type, in recipes and on the bench, and their mistakes.
+import csv
+import unicode
+import ./trays { Quantity, max_quantity }
+
+// Two names mean the same thing if their keys are equal. `text` is the spelling to print.
+pub type Name { pub readonly text: Text, pub readonly key: Text }
+
+pub type Problem =
+  | not_utf8
+  | bad_csv(csv.ErrorKind)
+  | missing_column(Text)
+  | blank_name
+  | control_character
+  | bad_quantity
+  | too_many
+
+pub data BadLine { line: Int, problem: Problem }
+
+pub fn BadLine.message(self) -> Text {
+  reason: Text = match @problem {
+    :not_utf8 => "the text isn't UTF-8"
+    :bad_csv(kind) => "{kind.message()}"
+    :missing_column(column) => "the header has no \"{column}\" column"
+    :blank_name => "a name is blank"
+    :control_character => "a name has a control character"
+    :bad_quantity => "a quantity must be a whole number from 1 to {max_quantity.with_commas()}"
+    :too_many => "one instrument adds up to more than {max_quantity.with_commas()}"
+  }
+
+  "line {@line}: {reason}"
+}
+
+// Decodes a whole file, and drops any byte-order mark.
+pub fn decode_text(input: [u8]) -> Str {
+  text = input.utf8() else {
+    at = input.find_invalid_utf8() else panic("what isn't UTF-8 has an invalid byte")
+    fail BadLine { line: 1 + input[..at].count(byte => byte == '\n'), problem: :not_utf8 }
+  }
+
+  text.trim_prefix("\u{feff}")
+}
+
+// Case and extra spaces make no difference. A name that couldn't be printed as it is, is refused.
+pub fn parse_name(typed: Str) -> Name {
+  text = unicode.words(typed).join(" ")
+  if text.is_empty() { fail Problem.blank_name }
+  if text.chars.any(c => c.is_unsafe_to_print()) { fail Problem.control_character }
+  Name { key: unicode.name_key(text), text }
+}
+
+pub fn parse_quantity(typed: Str) -> Quantity {
+  number = typed.trim().parse_digits(10) else fail Problem.bad_quantity
+  Quantity.of(number) else fail Problem.bad_quantity
+}
+
+// Counts some more of an instrument, which may have been listed already.
+pub fn tally(edit totals: Map<Size, Quantity>, instrument: Size, quantity: Quantity) {
+  so_far: Int = totals.get(instrument) else 0
+  totals[instrument] = Quantity.of(so_far + quantity) else fail Problem.too_many
+}
