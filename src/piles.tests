@@ -18,3 +18,15 @@ pub fn plain_differences(bench: [Piece], recipe: [Piece]) -> Int {
 
   spare.size + missing
 }
+
+pub fn recipe_name(at: Int) -> Text { "Set {at.zero_pad(4)}" }
+
+// Writes a row for each piece, so an empty pile makes no recipe.
+pub fn csv_of(recipes: [Pile]) -> Text {
+  var text = "recipe,instrument,quantity\n"
+  for at, pile in recipes {
+    for piece in pile { text.add("{recipe_name(at)},Tool {piece},1\n") }
+  }
+
+  text
+}

@@ -1,0 +1,171 @@
+// The pack file, which holds the recipes and their index. A search decodes only the rows it needs.
+//
+//   "TRAYS"   and then a byte for the format's version
+//   varint    the most differences that the index allows for
+//   table     the instruments' names, from the commonest to the rarest
+//   table     the instruments again, sorted by their names' keys: a number, and then the key
+//   table     the recipes, sorted by name: the name's size, the name, and then for each item, how
+//             far its instrument's number is below the one before, and its quantity
+//   table     the index, with a row for each key: for each posting, its recipe and its place
+//   4 bytes   the CRC-32C of all the above, little-endian
+//
+// The numbers in a row are varints. A recipe's first item counts down from one above the rarest
+// instrument. tables.stet has the layout of a table.
+import crc
+import cursor { Cursor }
+import leb128
+import ./catalogs { Catalog, Recipe }
+import ./fields { Name }
+import ./prefix { Key, PieceCount, Place, Posting, RecipeId }
+import ./tables { Table }
+import ./trays { Instrument, Item, Quantity, Tray }
+
+const magic = "TRAYS"
+const version: u8 = 1
+const checksum_size = 4
+
+pub table Unreadable | message: Str {
+  not_a_pack         | "it isn't a pack. Make one with `tray pack`"
+  other_version      | "another version of tray made it. Make it again with `tray pack`"
+  damaged            | "it's damaged. Make it again with `tray pack`"
+}
+
+pub type Pack {
+  pub readonly limit: Size,
+  names: Table,
+  numbers: Table,
+  recipes: Table,
+  index: Table,
+}
+
+pub fn encode(catalog: Catalog, limit: Size) -> List<u8> {
+  names = catalog.instruments
+  var out = copy magic.bytes
+  out.push(version)
+  put_number(edit out, limit)
+  tables.write(edit out, names, (edit row, name) => row.extend(name.text))
+
+  by_key = List.filled_by(names.size, at => at).sorted_by(at => names[at].key[..])
+  tables.write(edit out, by_key, (edit row, at) => {
+    put_number(edit row, at + 1)
+    row.extend(names[at].key)
+  })
+
+  tables.write(
+    edit out,
+    catalog.recipes,
+    (edit row, recipe) => put_recipe(edit row, recipe, names.size),
+  )
+
+  index = prefix.build_index(catalog.recipes.map(recipe => recipe.tray), names.size, limit)
+  tables.write(edit out, index, (edit row, postings) => put_postings(edit row, postings))
+  out.put_le32(crc.crc32c(0, out))
+  out
+}
+
+fn put_number(edit out: List<u8>, number: Int) { leb128.put(edit out, u64(number)) }
+
+fn put_recipe(edit out: List<u8>, recipe: Recipe, instrument_count: Size) {
+  cursor.put_length_prefixed(edit out, recipe.name)
+  var previous: Int = instrument_count + 1
+  for item in recipe.tray.items {
+    put_number(edit out, previous - item.instrument)
+    put_number(edit out, item.quantity)
+    previous = item.instrument
+  }
+}
+
+fn put_postings(edit out: List<u8>, postings: [Posting]) {
+  for posting in postings {
+    put_number(edit out, posting.recipe)
+    put_number(edit out, posting.place.ahead)
+    put_number(edit out, posting.place.rest)
+  }
+}
+
+pub fn open(file: [u8]) -> Pack fails Unreadable {
+  if not file.starts_with(magic) { fail :not_a_pack }
+  end = file.size - checksum_size
+  body = file.slice(magic.size + 1, end) else fail :damaged
+  if file[magic.size] != version { fail :other_version }
+  if file.load_le32(end) != crc.crc32c(0, file[..end]) { fail :damaged }
+  read_body(body) catch _ { fail :damaged }
+}
+
+fn read_body(body: [u8]) -> Pack {
+  var input = cursor.new(body)
+  limit = input.varint_size()
+  names = tables.read(edit input)
+  numbers = tables.read(edit input)
+  recipes = tables.read(edit input)
+  index = tables.read(edit input)
+  if not input.is_at_end() { fail Unreadable.damaged }
+  Pack { limit, names, numbers, recipes, index }
+}
+
+pub fn Pack.instrument_count(self) -> Size { @names.size() }
+
+pub fn Pack.recipe_count(self) -> Size { @recipes.size() }
+
+pub fn Pack.instrument_name(self, instrument: Instrument) -> Text fails Unreadable {
+  read_name(@names.row(instrument - 1) else fail :damaged)
+}
+
+// Returns none if no recipe has an instrument of that name.
+pub fn Pack.find_instrument(self, name: Name) -> Instrument? fails Unreadable {
+  var low: Size = 0, high = @numbers.size()
+  while low < high {
+    middle = (low + high) / 2
+    var row = open_row(@numbers, middle)
+    number = read_number(edit row)
+    if not (1 <= number <= @instrument_count()) { fail :damaged }
+    if row.rest == name.key.bytes { return number }
+    if row.rest.less(name.key) { low = middle + 1 } else { high = middle }
+  }
+
+  none
+}
+
+pub fn Pack.recipe(self, id: RecipeId) -> Recipe fails Unreadable {
+  var row = open_row(@recipes, id)
+  name = read_name(row.length_prefixed() catch _ { fail :damaged })
+  var items = List<Item>(), previous: Int = @instrument_count() + 1
+  while not row.is_at_end() {
+    gap = read_number(edit row)
+    if not (1 <= gap < previous) { fail :damaged }
+    quantity = Quantity.of(read_number(edit row)) else fail :damaged
+    previous -= gap
+    items.push(Item { instrument: previous, quantity })
+  }
+
+  Recipe { name, tray: Tray { items } }
+}
+
+// An instrument that's in no recipe has a number above all of the pack's, and no postings.
+pub fn Pack.postings(self, key: Key) -> List<Posting> fails Unreadable {
+  if key > @instrument_count() { return [] }
+  var row = open_row(@index, key), found = List<Posting>()
+  while not row.is_at_end() {
+    recipe = RecipeId.of(read_number(edit row)) else fail :damaged
+    ahead = Size.of(read_number(edit row)) else fail :damaged
+    rest = PieceCount.of(read_number(edit row)) else fail :damaged
+    found.push(Posting { recipe, place: Place { ahead, rest } })
+  }
+
+  found
+}
+
+fn open_row(rows: Table, at: Size) -> Cursor fails Unreadable {
+  cursor.new(rows.row(at) else fail :damaged)
+}
+
+fn read_number(edit row: Cursor) -> Int fails Unreadable {
+  number = row.varint() catch _ { fail :damaged }
+  Int.of(number) else fail :damaged
+}
+
+fn read_name(bytes: [u8]) -> Text fails Unreadable {
+  text = bytes.utf8() else fail :damaged
+  name = fields.parse_name(text) catch _ { fail :damaged }
+  name.text
+}

@@ -1,0 +1,74 @@
+import ./piles { Pile, csv_of }
+
+fn sample() -> List<u8> {
+  encode(catalogs.parse(csv_of([[1, 2, 2], [1], [3, 4, 5, 1]])), 2)
+}
+
+test "the format, worked by hand" {
+  file = encode(catalogs.parse("recipe,instrument,quantity\nR,B,2\nR,A,3\n"), 1)
+  expect file[..file.size - checksum_size] == concat([
+    magic,
+    [version, 1],
+    [1, 3, 0, 1, 2, 2, 'A', 'B'],
+    [1, 3, 0, 2, 4, 4, 1, 'a', 2, 'b'],
+    [1, 2, 0, 6, 6, 1, 'R', 1, 2, 1, 3],
+    [1, 4, 0, 0, 0, 3, 3, 0, 0, 5],  // Only B is indexed, since two pieces are ahead of A.
+  ])
+}
+
+test "a pack gives back its names, recipes and index" (recipes: List<Pile>, limit: Size) {
+  catalog = catalogs.parse(csv_of(recipes))
+  file = encode(catalog, limit)
+  pack = open(file)
+  expect pack.limit == limit and pack.recipe_count() == catalog.recipes.size
+  for id, recipe in catalog.recipes { expect pack.recipe(id) == recipe }
+  for at, name in catalog.instruments {
+    expect pack.instrument_name(at + 1) == name.text
+    expect pack.find_instrument(name) == at + 1
+    expect pack.find_instrument(fields.parse_name("{name.text}z")) is none
+  }
+
+  contents = catalog.recipes.map(recipe => recipe.tray)
+  index = prefix.build_index(contents, catalog.instruments.size, limit)
+  for key, postings in index { expect pack.postings(key) == postings }
+  expect pack.postings(index.size) == []
+}
+
+test "a pack that's cut short, or has any bit flipped, is refused" {
+  var file = sample()
+  for at in 0..file.size {
+    expect open(file[..at]) fails _
+    for bit in 0..8 {
+      file[at] ^= u8(1) << bit
+      expect open(file) fails _
+      file[at] ^= u8(1) << bit
+    }
+  }
+}
+
+test "a refusal says why" {
+  expect open("recipe,instrument,quantity\n") fails :not_a_pack
+  expect open("TRAYS\u{2}....") fails :other_version
+  expect open(sample() + [0]) fails :damaged
+}
+
+fn read_everything(file: [u8]) {
+  pack = open(file)
+  for id in 0..pack.recipe_count() { _ = pack.recipe(id) }
+  for key in 0..=pack.instrument_count() { _ = pack.postings(key) }
+  for instrument in 1..=pack.instrument_count() {
+    _ = pack.find_instrument(fields.parse_name(pack.instrument_name(instrument)))
+  }
+}
+
+test "wrong bytes behind a correct checksum cause no panic" {
+  original = sample()
+  for at in magic.size + 1..original.size - checksum_size {
+    for byte in [u8(0), 1, 7, 0x7f, 0x80, 0xff] {
+      var file = copy original[..original.size - checksum_size]
+      file[at] = byte
+      file.put_le32(crc.crc32c(0, file))
+      read_everything(file) catch Unreadable(reason) { expect reason == :damaged }
+    }
+  }
+}
