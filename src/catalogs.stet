@@ -1,6 +1,6 @@
 // Reads recipes from CSV, and numbers their instruments by rarity.
 import csv
-import ./fields { BadLine, Name, Problem }
+import ./fields { BadLine, Name, Register }
 import ./trays { Instrument, Item, Quantity, Tray }
 
 pub data Recipe { name: Text, tray: Tray }
@@ -10,27 +10,10 @@ pub data Catalog {
   recipes: List<Recipe>,    // In order of name.
 }
 
-// Gives each different name a position, in the order in which they're first seen.
-type Register {
-  names: List<Name> = [],
-  by_key: Map<Text, Size> = Map(),
-  // Most rows repeat a spelling exactly, and this saves working out its key again.
-  by_spelling: Map<Text, Size> = Map(),
-}
-
-fn Register.position_of(edit self, typed: Str) -> Size {
-  if @by_spelling.get(typed) is some(known) { return known }
-  name = fields.parse_name(typed)
-  position = @by_key.get_or_insert(name.key, @names.size)
-  if position == @names.size { @names.push(name) }
-  @by_spelling[typed] = position
-  position
-}
-
 // The rows so far. `contents` has each recipe's quantities, by the positions in the registers.
 type Draft {
-  recipes: Register = Register {},
-  instruments: Register = Register {},
+  recipes: Register = Register(),
+  instruments: Register = Register(),
   contents: List<Map<Size, Quantity>> = [],
 }
 

@@ -14,6 +14,7 @@ pub type Problem =
   | control_character
   | bad_quantity
   | too_many
+  | ambiguous(Text)
 
 pub data BadLine { line: Int, problem: Problem }
 
@@ -26,6 +27,8 @@ pub fn BadLine.message(self) -> Text {
     :control_character => "a name has a control character"
     :bad_quantity => "a quantity must be a whole number from 1 to {max_quantity.with_commas()}"
     :too_many => "one instrument adds up to more than {max_quantity.with_commas()}"
+    :ambiguous(line) => "this is one instrument's name, and a quantity of another. Write "
+      + "\"1 x {line}\" for the first, or a line for each piece of the second"
   }
 
   "line {@line}: {reason}"
@@ -47,6 +50,25 @@ pub fn parse_name(typed: Str) -> Name {
   if text.is_empty() { fail Problem.blank_name }
   if text.chars.any(c => c.is_unsafe_to_print()) { fail Problem.control_character }
   Name { key: unicode.name_key(text), text }
+}
+
+// Gives each different name a position, in the order in which they're first seen.
+pub type Register {
+  pub readonly names: List<Name> = [],
+  by_key: Map<Text, Size> = Map(),
+  // Most rows repeat a spelling exactly, and this saves working out its key again.
+  by_spelling: Map<Text, Size> = Map(),
+}
+
+pub fn Register.new() -> Register { Register {} }
+
+pub fn Register.position_of(edit self, typed: Str) -> Size {
+  if @by_spelling.get(typed) is some(known) { return known }
+  name = parse_name(typed)
+  position = @by_key.get_or_insert(name.key, @names.size)
+  if position == @names.size { @names.push(name) }
+  @by_spelling[typed] = position
+  position
 }
 
 pub fn parse_quantity(typed: Str) -> Quantity {

@@ -1,0 +1,47 @@
+import ./catalogs
+
+const recipes = """
+  recipe,instrument,quantity
+  Minor,Kelly clamp,2
+  Minor,1 x 2 forceps,1
+  Minor,3 handle,1
+  Minor,2 x 3 handle,1
+  """
+
+// Returns what the bench was taken to hold, rarest first, with a ? after an unknown name.
+fn understood(typed: Str) -> List<(Int, Text)> {
+  file = packs.encode(catalogs.parse(recipes), 2)
+  pack = packs.open(file)
+  bench = parse(pack, typed)
+  bench.tray.items.map(item => match bench.unknown_name(pack, item.instrument) {
+    some(name) => (Int(item.quantity), "{name}?")
+    none => (Int(item.quantity), pack.instrument_name(item.instrument))
+  })
+}
+
+test "repeated lines and quantities add up" {
+  expect understood("kelly clamp\r\n\n 2 x Kelly  Clamp\n3X KELLY CLAMP\n4 × Kelly clamp")
+    == [(10, "Kelly clamp")]
+}
+
+test "instruments that are in no recipe are kept, as the rarest" {
+  expect understood("Spork\nKelly clamp\n2 x spork\n4x4 gauze")
+    == [(1, "4x4 gauze?"), (3, "Spork?"), (1, "Kelly clamp")]
+}
+
+test "a number in a name isn't taken for a quantity" {
+  expect understood("3 handle") == [(1, "3 handle")]
+  expect understood("1 x 2 forceps") == [(1, "1 x 2 forceps")]
+  expect understood("5 x 1 x 2 forceps") == [(5, "1 x 2 forceps")]
+}
+
+test "a line with two meanings is refused, and each can be written another way" {
+  expect understood("2 x 3 handle") fails BadLine { line: 1, problem: :ambiguous(_) }
+  expect understood("1 x 2 x 3 handle") == [(1, "2 x 3 handle")]
+  expect understood("3 handle\n3 handle") == [(2, "3 handle")]
+}
+
+test "a mistake is reported by its line" {
+  expect understood("Saw\n\n0 x Saw") fails BadLine { line: 3, problem: :bad_quantity }
+  expect understood("4294967295 x Saw\nSaw") fails BadLine { line: 2, problem: :too_many }
+}
