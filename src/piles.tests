@@ -4,6 +4,7 @@ import ./trays { Item, Tray }
 // With so few instruments, generated piles often overlap and have duplicates.
 pub type Piece = Int where 1 <= it <= 6
 pub type Pile = List<Piece>
+pub type Limit = Int where 0 <= it <= 8
 
 pub fn tray_of(pile: [Piece]) -> Tray {
   Tray(Set.of(pile).map(piece => Item { instrument: piece, quantity: pile.count(p => p == piece) }))
@@ -30,3 +31,5 @@ pub fn csv_of(recipes: [Pile]) -> Text {
 
   text
 }
+
+pub fn bench_of(pile: [Piece]) -> Text { pile.map(piece => "Tool {piece}").join("\n") }

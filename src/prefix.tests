@@ -1,6 +1,4 @@
-import ./piles { Pile, plain_differences, tray_of }
-
-type Limit = Int where 0 <= it <= 8
+import ./piles { Limit, Pile, plain_differences, tray_of }
 
 fn candidates_among(
   recipes: [Pile],
