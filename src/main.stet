@@ -2,21 +2,30 @@
 import cli
 import io
 import system
+import ./benches
 import ./catalogs
 import ./fields { BadLine }
-import ./packs
+import ./packs { Unreadable }
+import ./report
+import ./search
 
 // Identifies an unlabeled instrument tray from its contents.
 type Command =
-  | pack(recipes: cli.File, PackOptions)  // pack a CSV file of recipes, with an index for searching
+  | pack(recipes: cli.File, PackOptions)                 // pack and index a CSV of recipes
+  | find(pack: cli.File, bench: cli.File?, FindOptions)  // list the recipes close to the bench
 
 data PackOptions {
   out: cli.File,          // where to write the pack
   differences: Size = 6,  // how many pieces to add or remove the index allows for
 }
 
+data FindOptions {
+  differences: Size?,  // the most pieces to add or remove, by default what the pack allows for
+}
+
 Command is cli.Cli
 PackOptions is cli.Cli { out as "-o --out PACK", differences as "-d --differences N" }
+FindOptions is cli.Cli { differences as "-d --differences N" }
 
 type Failure = bad_input(Text) | write_failed(Text)
 
@@ -56,9 +65,40 @@ fn pack_recipes(recipes: cli.File, options: PackOptions) -> u8 {
   0
 }
 
+fn read_bench(file: cli.File?) -> List<u8> {
+  if file is some(named) { return read_file(named) }
+  if Terminal.is_terminal(:input) {
+    io.print_error("Enter one instrument a line, as in \"2 x Kelly clamp\", and then press Ctrl-D.")
+  }
+
+  io.read_stdin() catch e { fail Failure.bad_input("{e.unquoted()}") }
+}
+
+fn find_recipes(pack_file: cli.File, bench_file: cli.File?, options: FindOptions) -> u8 {
+  contents = read_file(pack_file)
+  {
+    // The pack comes first, so that nobody types in a whole tray before hearing that it's damaged.
+    pack = packs.open(contents)
+    bench = benches.parse(pack, read_bench(bench_file))
+    if bench.tray.items.is_empty() { fail Failure.bad_input("bench: it has no instruments") }
+
+    limit = options.differences else pack.limit
+    findings = search.find(pack, bench.tray, limit)
+    print(report.write(pack, bench, limit, findings))
+    if findings.ranks.is_empty() { 1 } else { 0 }
+  } catch e {
+    fail match e {
+      Unreadable(reason) => Failure.bad_input("{pack_file.text()}: {reason.message}")
+      BadLine(mistake) => Failure.bad_input("bench: {mistake.message()}")
+      Failure(failure) => failure
+    }
+  }
+}
+
 fn run(command: Command) -> u8 {
   match command {
     :pack(recipes, options) => pack_recipes(recipes, options)
+    :find(pack, bench, options) => find_recipes(pack, bench, options)
   }
 }
 

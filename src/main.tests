@@ -2,6 +2,7 @@
 import server/scenarios { CommandResult, read_file_bytes, run_command, write_file }
 
 const demo_recipes: [u8] = embed "../demo/recipes.csv"
+const demo_bench: [u8] = embed "../demo/bench.txt"
 
 fn with_tool(scene: fn()) {
   scenarios.run(main, autostart: false, () => {
@@ -43,5 +44,81 @@ test "pack doesn't overwrite its input, and reports a pack that it can't write" 
       == refusal("the pack would overwrite recipes.csv")
     expect read_file_bytes("recipes.csv") == copy demo_recipes
     expect run_command("pack recipes.csv -o nowhere/trays").exit_code == 3
+  })
+}
+
+fn with_demo_pack(scene: fn()) {
+  with_tool(() => {
+    expect run_command("pack recipes.csv -o trays").exit_code == 0
+    scene()
+  })
+}
+
+test "find prints the close recipes, their changes and the ties" with scenarios {
+  expected = """
+    On the bench: 8 pieces
+
+    2 differences
+      Skin Biopsy
+        remove 1 x Mosquito clamp
+        add    1 x Iris scissors
+
+    TIE: 2 recipes with 3 differences each
+      Suture (Plastics)
+        remove 1 x Skin hook
+        add    1 x Iris scissors
+        add    1 x Mosquito clamp
+      Suture (Ward)
+        remove 1 x Skin hook
+        add    1 x Mayo scissors
+        add    1 x Mosquito clamp
+
+    Checked 3 of 5 recipes, and found 3 within 6 differences.
+
+    """
+  with_demo_pack(() => {
+    write_file("bench", demo_bench)
+    expect run_command("find trays bench") == CommandResult { stdout: expected }
+    expect run_command("find trays", input: demo_bench) == CommandResult { stdout: expected }
+  })
+}
+
+test "find points out unknown names, and exits with 1 if nothing is close" with scenarios {
+  expected = """
+    On the bench: 2 pieces
+    In no recipe, so check the spelling: 2 x Kely clamp
+
+    Checked 0 of 5 recipes, and found none within 1 difference.
+
+    """
+  with_demo_pack(() => {
+    expect run_command("find trays -d 1", input: "2 x Kely clamp")
+      == CommandResult { exit_code: 1, stdout: expected }
+  })
+}
+
+test "recipes with the same contents tie as exact matches" with scenarios {
+  with_tool(() => {
+    write_file("twins.csv", "recipe,instrument,quantity\nB,Saw,2\nA,Saw,2\nC,Saw,1\n")
+    expect run_command("pack twins.csv -o trays -d 0").exit_code == 0
+    expect run_command("find trays", input: "Saw\nSaw").stdout
+      .contains("\n\nTIE: 2 recipes match exactly\n  A\n  B\n\n")
+    expect run_command("find trays", input: "Saw").stdout.contains("\n\nExact match\n  C\n\n")
+  })
+}
+
+test "find refuses a bad bench or a bad pack" with scenarios {
+  with_demo_pack(() => {
+    expect run_command("find trays", input: "\n") == refusal("bench: it has no instruments")
+    expect run_command("find trays lost") == refusal("lost: no such file or folder")
+    expect run_command("find trays", input: "Saw\nSaw\u{7}")
+      == refusal("bench: line 2: a name has a control character")
+    expect run_command("find recipes.csv", input: "Saw")
+      == refusal("recipes.csv: it isn't a pack. Make one with `tray pack`")
+
+    file = read_file_bytes("trays") else panic("no pack was written")
+    write_file("trays", file[..file.size - 1])
+    expect run_command("find trays", input: "Saw")
+      == refusal("trays: it's damaged. Make it again with `tray pack`")
   })
 }

@@ -22,6 +22,12 @@ printf 'recipe,instrument,quantity\nMinor,Clamp,2\nMinor,Probe,1\n' > recipes.cs
 expect_exit 0 "$PROGRAM" pack recipes.csv -o trays
 expect_text out 'Packed 1 recipe and 2 instruments'
 
+printf 'clamp\nprobe\n' | expect_exit 0 "$PROGRAM" find trays
+expect_text out 'add    1 x Clamp'
+
+echo '9 x Saw' | expect_exit 1 "$PROGRAM" find trays
+expect_text out 'found none'
+
 expect_exit 2 "$PROGRAM" pack missing -o trays
 expect_text err 'no such file or folder'
 
