@@ -9,6 +9,9 @@ pub data Catalog {
   instruments: List<Name>,  // From the commonest, which is number 1, to the rarest.
   recipes: List<Recipe>,    // In order of name.
 }
+  where every recipe in recipes {
+    every item in recipe.tray.items { item.instrument <= instruments.size }
+  }
 
 // The rows so far. `contents` has each recipe's quantities, by the positions in the registers.
 type Draft {

@@ -63,9 +63,15 @@ pub fn encode(catalog: Catalog, limit: Size) -> List<u8> {
   out
 }
 
-fn put_number(edit out: List<u8>, number: Int) { leb128.put(edit out, u64(number)) }
+fn put_number(edit out: List<u8>, number: Int) {
+  require number >= 0
+
+  leb128.put(edit out, u64(number))
+}
 
 fn put_recipe(edit out: List<u8>, recipe: Recipe, instrument_count: Size) {
+  require every item in recipe.tray.items { item.instrument <= instrument_count }
+
   cursor.put_length_prefixed(edit out, recipe.name)
   var previous: Int = instrument_count + 1
   for item in recipe.tray.items {
