@@ -3,7 +3,9 @@
 // Take the rarest instrument that two trays share. Every piece that's rarer than it, in either
 // tray, is a difference. So if the trays are within `limit` differences, neither has more than
 // `limit` pieces ahead of that instrument, and it's enough to index and search that far.
-import ./trays { Tray }
+part proofs/prefix
+
+import ./trays { Item, Tray, distance, pieces }
 
 // What recipes are indexed by: an instrument's number, or `bare_tray`.
 pub type Key = Size
@@ -23,11 +25,63 @@ data Entry { key: Key, place: Place }
 // Says that a recipe has some key in its prefix.
 pub data Posting { recipe: RecipeId, place: Place }
 
+spec fn key_at(items: [Item], at: Int) -> Int {
+  if 0 <= at < items.size { items[at].instrument } else { bare_tray }
+}
+
+spec fn is_in_prefix(items: [Item], at: Int, limit: Int) -> Bool {
+  0 <= at <= items.size and pieces(items[..at]) <= limit
+}
+
+spec fn is_place_of(place: Place, items: [Item], at: Int) -> Bool {
+  0 <= at <= items.size and place.ahead == pieces(items[..at]) and place.rest == pieces(items[at..])
+}
+
+spec fn is_posted(index: [List<Posting>], id: Int, items: [Item], at: Int) -> Bool {
+  key = key_at(items, at)
+  key < index.size and any posting in index[key] {
+    posting.recipe == id and is_place_of(posting.place, items, at)
+  }
+}
+
+// Whether the index has a posting for each item in each recipe's prefix.
+pub spec fn covers(index: [List<Posting>], recipes: [Tray], limit: Int) -> Bool {
+  every id, tray in recipes {
+    every at in 0..=tray.items.size {
+      if is_in_prefix(tray.items, at, limit) { is_posted(index, id, tray.items, at) }
+    }
+  }
+}
+
+pub spec fn has_all_close(ids: [RecipeId], bench: Tray, recipes: [Tray], limit: Int) -> Bool {
+  every id, recipe in recipes {
+    if distance(bench.items, recipe.items) <= limit {
+      any found in ids { found == id }
+    }
+  }
+}
+
 // Returns the tray's rarest items: those with no more than `limit` pieces ahead of them.
 fn prefix(tray: Tray, limit: Size) -> List<Entry> {
+  claim result.size <= limit + 1
+  claim every at: Int {
+    is_in_prefix(tray.items, at, limit) == (0 <= at < result.size)
+  }
+
+  claim every at, entry in result {
+    entry.key == key_at(tray.items, at) and is_place_of(entry.place, tray.items, at)
+  }
+
   total = tray.piece_count()
   var entries = List<Entry>(), ahead = 0
-  for item in tray.items {
+  for done, item in tray.items {
+    invariant entries.size == done
+      and done <= ahead <= limit
+      and ahead == pieces(tray.items[..done])
+    invariant every at, entry in entries {
+      entry.key == key_at(tray.items, at) and is_place_of(entry.place, tray.items, at)
+    }
+
     entries.push(Entry { key: item.instrument, place: Place { ahead, rest: total - ahead } })
     ahead += item.quantity
     if ahead > limit { return entries }
@@ -39,6 +93,11 @@ fn prefix(tray: Tray, limit: Size) -> List<Entry> {
 
 // Returns the postings for each key. They serve any search for up to `limit` differences.
 pub fn build_index(recipes: [Tray], instrument_count: Size, limit: Size) -> List<List<Posting>> {
+  claim covers(result, recipes, limit)
+
+  // However large the recipes are, the index only has a few postings for each.
+  claim result.sum(postings => postings.size) <= recipes.size * (limit + 1)
+
   var index = List.filled(instrument_count + 1, List<Posting>())
   for recipe, tray in recipes {
     for entry in prefix(tray, limit) {
@@ -61,14 +120,49 @@ pub fn candidates<E>(
   limit: Size,
   postings: fn(Key) -> List<Posting> fails E,
 ) -> List<RecipeId> {
+  // No close recipe is missed, if the postings come from an index that covers the recipes.
+  claim if succeeds {
+    every recipes: List<Tray>, index: List<List<Posting>> {
+      if covers(index, recipes, limit)
+          and (every key, row in index { postings(key) returns listed and listed == row }) {
+        has_all_close(result, bench, recipes, limit)
+      }
+    }
+  }
+
+  claim if succeeds {
+    every at in 1..result.size { result[at - 1] < result[at] }
+  }
+
   var found = List<RecipeId>()
-  for entry in prefix(bench, limit) {
-    for posting in postings(entry.key) {
+  entries = prefix(bench, limit)
+  for done, entry in entries {
+    invariant every earlier in entries[..done] {
+      postings(earlier.key) returns listed and has_all_passing(found, earlier.place, listed, limit)
+    }
+
+    spec before = found
+    row = postings(entry.key)
+    for at, posting in row {
+      invariant every id in before { found.has(id) }
+      invariant has_all_passing(found, entry.place, row[..at], limit)
+
       if can_be_close(entry.place, posting.place, limit) { found.push(posting.recipe) }
     }
   }
 
+  spec passing = found
   found.sort()
   found.dedup()
+  prove every id in passing { found.has(id) }
+  prove every recipes: List<Tray>, index: List<List<Posting>> {
+    if covers(index, recipes, limit)
+        and (every key, row in index { postings(key) returns listed and listed == row }) {
+      has_all_close(found, bench, recipes, limit)
+    }
+  } by {
+    none_is_missed(passing, bench, entries, recipes, index, limit)
+  }
+
   found
 }
