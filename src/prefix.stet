@@ -20,7 +20,7 @@ pub type PieceCount = Int where it >= 0
 // Where an item stands in its tray: how many pieces are ahead of it, and how many aren't.
 pub data Place { ahead: Size, rest: PieceCount }
 
-data Entry { key: Key, place: Place }
+pub data Entry { key: Key, place: Place }
 
 // Says that a recipe has some key in its prefix.
 pub data Posting { recipe: RecipeId, place: Place }
@@ -61,8 +61,8 @@ pub spec fn has_all_close(ids: [RecipeId], bench: Tray, recipes: [Tray], limit: 
   }
 }
 
-// Returns the tray's rarest items: those with no more than `limit` pieces ahead of them.
-fn prefix(tray: Tray, limit: Size) -> List<Entry> {
+// Returns the tray's prefix: the items with no more than `limit` pieces ahead of them.
+pub fn rarest_items(tray: Tray, limit: Size) -> List<Entry> {
   claim result.size <= limit + 1
   claim every at: Int {
     is_in_prefix(tray.items, at, limit) == (0 <= at < result.size)
@@ -100,7 +100,7 @@ pub fn build_index(recipes: [Tray], instrument_count: Size, limit: Size) -> List
 
   var index = List.filled(instrument_count + 1, List<Posting>())
   for recipe, tray in recipes {
-    for entry in prefix(tray, limit) {
+    for entry in rarest_items(tray, limit) {
       index[entry.key].push(Posting { recipe, place: entry.place })
     }
   }
@@ -114,38 +114,21 @@ fn can_be_close(a: Place, b: Place, limit: Size) -> Bool {
   (a.rest - b.rest).abs() <= limit - a.ahead - b.ahead
 }
 
-// Returns the recipes that are worth comparing with the bench, in order and once each.
-pub fn candidates<E>(
-  bench: Tray,
-  limit: Size,
-  postings: fn(Key) -> List<Posting> fails E,
-) -> List<RecipeId> {
-  // No close recipe is missed, if the postings come from an index that covers the recipes.
-  claim if succeeds {
-    every recipes: List<Tray>, index: List<List<Posting>> {
-      if covers(index, recipes, limit)
-          and (every key, row in index { postings(key) returns listed and listed == row }) {
-        has_all_close(result, bench, recipes, limit)
-      }
-    }
-  }
-
-  claim if succeeds {
-    every at in 1..result.size { result[at - 1] < result[at] }
-  }
+// Returns the recipes that are worth comparing with the bench, in order and once each. `entries` is
+// the bench's prefix, and `rows` has the postings for each of its keys.
+pub fn candidates(entries: [Entry], rows: [List<Posting>], limit: Size) -> List<RecipeId> {
+  require rows.size == entries.size
+  claim every at, entry in entries { has_all_passing(result, entry.place, rows[at], limit) }
+  claim every at in 1..result.size { result[at - 1] < result[at] }
 
   var found = List<RecipeId>()
-  entries = prefix(bench, limit)
   for done, entry in entries {
-    invariant every earlier in entries[..done] {
-      postings(earlier.key) returns listed and has_all_passing(found, earlier.place, listed, limit)
-    }
+    invariant every at in 0..done { has_all_passing(found, entries[at].place, rows[at], limit) }
 
     spec before = found
-    row = postings(entry.key)
-    for at, posting in row {
+    for at, posting in rows[done] {
       invariant every id in before { found.has(id) }
-      invariant has_all_passing(found, entry.place, row[..at], limit)
+      invariant has_all_passing(found, entry.place, rows[done][..at], limit)
 
       if can_be_close(entry.place, posting.place, limit) { found.push(posting.recipe) }
     }
@@ -155,14 +138,5 @@ pub fn candidates<E>(
   found.sort()
   found.dedup()
   prove every id in passing { found.has(id) }
-  prove every recipes: List<Tray>, index: List<List<Posting>> {
-    if covers(index, recipes, limit)
-        and (every key, row in index { postings(key) returns listed and listed == row }) {
-      has_all_close(found, bench, recipes, limit)
-    }
-  } by {
-    none_is_missed(passing, bench, entries, recipes, index, limit)
-  }
-
   found
 }

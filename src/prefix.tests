@@ -1,5 +1,10 @@
 import ./piles { Limit, Pile, plain_differences, tray_of }
 
+fn look_up(index: [List<Posting>], bench: Pile, limit: Size) -> List<RecipeId> {
+  entries = rarest_items(tray_of(bench), limit)
+  candidates(entries, entries.map(entry => index[entry.key]), limit)
+}
+
 fn candidates_among(
   recipes: [Pile],
   bench: Pile,
@@ -7,13 +12,13 @@ fn candidates_among(
   indexed_for: Size,
 ) -> List<RecipeId> {
   index = build_index(recipes.map(pile => tray_of(pile)), 6, indexed_for)
-  candidates(tray_of(bench), limit, key => index[key])
+  look_up(index, bench, limit)
 }
 
 test "only the rarest pieces are indexed, and duplicates use up the prefix" {
-  expect prefix(tray_of([1, 2, 3, 4, 5, 6]), 2).map(entry => entry.key) == [6, 5, 4]
-  expect prefix(tray_of([1, 2, 3, 5, 6, 6]), 2).map(entry => entry.key) == [6, 5]
-  expect prefix(tray_of([1, 6]), 2).map(entry => entry.key) == [6, 1, bare_tray]
+  expect rarest_items(tray_of([1, 2, 3, 4, 5, 6]), 2).map(entry => entry.key) == [6, 5, 4]
+  expect rarest_items(tray_of([1, 2, 3, 5, 6, 6]), 2).map(entry => entry.key) == [6, 5]
+  expect rarest_items(tray_of([1, 6]), 2).map(entry => entry.key) == [6, 1, bare_tray]
 }
 
 test "small trays with nothing in common are candidates" {
@@ -46,7 +51,7 @@ test "no close recipe is missed among all trays with up to two each of four inst
   limit = each(0..=8)
   index = build_index(world.map(pile => tray_of(pile)), 4, limit)
   for bench in world {
-    found = candidates(tray_of(bench), limit, key => index[key])
+    found = look_up(index, bench, limit)
     for id, recipe in world {
       if plain_differences(bench, recipe) <= limit { expect found.has(id) }
     }

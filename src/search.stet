@@ -1,7 +1,7 @@
 // Finds the recipes that are close to the bench, and ranks them.
 import ./packs { Pack }
-import ./prefix { RecipeId }
-import ./trays { Changes, Tray }
+import ./prefix { Posting, RecipeId }
+import ./trays { Changes, Tray, distance }
 
 pub data Match { id: RecipeId, name: Text, changes: Changes, differences: Int }
 
@@ -11,21 +11,117 @@ pub data Rank { differences: Int, matches: List<Match> }
 // `checked` is how many recipes were compared with the bench in full.
 pub data Findings { ranks: List<Rank>, checked: Size }
 
+// Whether the pack reads back as these recipes, and as an index that covers them. That a pack from
+// `packs.encode` does so is only tested.
+spec fn holds(pack: Pack, recipes: [Tray], index: [List<Posting>]) -> Bool {
+  recipes.size == pack.recipe_count()
+    and index.size == pack.instrument_count() + 1
+    and (every id, tray in recipes { pack.recipe(id) returns recipe and recipe.tray == tray })
+    and (every key, row in index { pack.postings(key) returns listed and listed == row })
+    and prefix.covers(index, recipes, pack.limit)
+}
+
+// Whether a match has its recipe's name, its true distance, and changes that produce it.
+spec fn is_accurate(found: Match, pack: Pack, bench: Tray) -> Bool {
+  pack.recipe(found.id) returns recipe
+    and found.name == recipe.name
+    and found.differences == distance(bench.items, recipe.tray.items)
+    and found.differences == trays.pieces(found.changes.remove) + trays.pieces(found.changes.add)
+    and trays.produces(bench, found.changes, recipe.tray)
+}
+
+spec fn is_ranked(ranks: [Rank], id: Int) -> Bool {
+  any rank in ranks {
+    any found in rank.matches { found.id == id }
+  }
+}
+
+// Whether closer matches come first, and equally close ones share a rank, once each.
+spec fn is_ranking(ranks: [Rank]) -> Bool {
+  (every at in 1..ranks.size { ranks[at - 1].differences < ranks[at].differences })
+    and every rank in ranks {
+      rank.matches.size > 0
+        and (every found in rank.matches { found.differences == rank.differences })
+        and every at in 1..rank.matches.size { rank.matches[at - 1].id < rank.matches[at].id }
+    }
+}
+
 pub fn find(pack: Pack, bench: Tray, limit: Size) -> Findings {
+  // No recipe within the limit is missed.
+  claim if succeeds {
+    every recipes: List<Tray>, index: List<List<Posting>> {
+      if holds(pack, recipes, index) {
+        every id, recipe in recipes {
+          if distance(bench.items, recipe.items) <= limit { is_ranked(result.ranks, id) }
+        }
+      }
+    }
+  }
+
+  claim if succeeds {
+    every rank in result.ranks {
+      every found in rank.matches {
+        is_accurate(found, pack, bench) and found.differences <= limit
+      }
+    }
+  }
+
+  claim if succeeds { is_ranking(result.ranks) }
+
   ids = candidates(pack, bench, limit)
   Findings { ranks: ranked(close_matches(pack, bench, limit, ids)), checked: ids.size }
 }
 
 fn candidates(pack: Pack, bench: Tray, limit: Size) -> List<RecipeId> {
+  claim if succeeds {
+    every at in 1..result.size { result[at - 1] < result[at] }
+  }
+
+  claim if succeeds {
+    every recipes: List<Tray>, index: List<List<Posting>> {
+      if holds(pack, recipes, index) { prefix.has_all_close(result, bench, recipes, limit) }
+    }
+  }
+
   // The index could miss recipes that are further away than it was built for.
   if limit > pack.limit {
     return List.filled_by(pack.recipe_count(), id => RecipeId(id))
   }
 
-  prefix.candidates(bench, limit, key => pack.postings(key))
+  entries = prefix.rarest_items(bench, limit)
+  rows = entries.map(entry => pack.postings(entry.key))
+  ids = prefix.candidates(entries, rows, limit)
+  prove every recipes: List<Tray>, index: List<List<Posting>> {
+    if holds(pack, recipes, index) { prefix.has_all_close(ids, bench, recipes, limit) }
+  } by {
+    prove every at, entry in entries { entry.key >= index.size or rows[at] == index[entry.key] }
+    prove prefix.covers(index, recipes, limit)
+    prefix.none_is_missed(ids, bench, entries, recipes, index, limit)
+  }
+
+  ids
 }
 
 fn close_matches(pack: Pack, bench: Tray, limit: Size, ids: [RecipeId]) -> List<Match> {
+  require every at in 1..ids.size { ids[at - 1] < ids[at] }
+  claim if succeeds {
+    every at in 1..result.size { result[at - 1].id < result[at].id }
+  }
+
+  claim if succeeds {
+    every found in result {
+      is_accurate(found, pack, bench) and found.differences <= limit
+    }
+  }
+
+  claim if succeeds {
+    every id in ids {
+      pack.recipe(id) returns recipe
+        and (distance(bench.items, recipe.tray.items) > limit
+          or any found in result { found.id == id })
+    }
+  }
+
   var matches = List<Match>()
   for id in ids {
     recipe = pack.recipe(id)
@@ -39,11 +135,32 @@ fn close_matches(pack: Pack, bench: Tray, limit: Size, ids: [RecipeId]) -> List<
   matches
 }
 
-// Closest first. The matches in a tie stay in the order that they came in.
+spec fn ends_with(ranks: [Rank], found: Match) -> Bool {
+  ranks.last() is some(rank) and rank.matches.last() == found
+}
+
+// Closest first. The matches in a tie stay in order of id, which is the order of their names.
 fn ranked(take matches: List<Match>) -> List<Rank> {
+  require every at in 1..matches.size { matches[at - 1].id < matches[at].id }
+  claim is_ranking(result)
+  claim every found in old matches { is_ranked(result, found.id) }
+  claim every rank in result {
+    every found in rank.matches { (old matches).has(found) }
+  }
+
   matches.sort_by(found => found.differences)
+  prove every at in 1..matches.size {
+    matches[at - 1].differences < matches[at].differences
+      or (matches[at - 1].differences == matches[at].differences
+        and matches[at - 1].id < matches[at].id)
+  }
+
+  spec sorted = matches
   var ranks = List<Rank>()
-  for found in take matches {
+  for done, found in take matches {
+    invariant is_ranking(ranks)
+    invariant if done == 0 { ranks.size == 0 } else { ends_with(ranks, sorted[done - 1]) }
+
     if ranks.size > 0 and ranks[ranks.size - 1].differences == found.differences {
       ranks[ranks.size - 1].matches.push(found)
     } else {

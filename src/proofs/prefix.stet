@@ -55,7 +55,8 @@ spec fn has_all_passing(found: [RecipeId], place: Place, postings: [Posting], li
   }
 }
 
-proof fn none_is_missed(
+// If the postings for the bench's prefix have all been tried, every close recipe has been found.
+pub proof fn none_is_missed(
   found: [RecipeId],
   bench: Tray,
   entries: [Entry],
