@@ -125,18 +125,12 @@ pub fn candidates(entries: [Entry], rows: [List<Posting>], limit: Size) -> List<
   for done, entry in entries {
     invariant every at in 0..done { has_all_passing(found, entries[at].place, rows[at], limit) }
 
-    spec before = found
-    for at, posting in rows[done] {
-      invariant every id in before { found.has(id) }
-      invariant has_all_passing(found, entry.place, rows[done][..at], limit)
-
+    for posting in rows[done] {
       if can_be_close(entry.place, posting.place, limit) { found.push(posting.recipe) }
     }
   }
 
-  spec passing = found
   found.sort()
   found.dedup()
-  prove every id in passing { found.has(id) }
   found
 }

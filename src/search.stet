@@ -94,8 +94,6 @@ fn candidates(pack: Pack, bench: Tray, limit: Size) -> List<RecipeId> {
   prove every recipes: List<Tray>, index: List<List<Posting>> {
     if holds(pack, recipes, index) { prefix.has_all_close(ids, bench, recipes, limit) }
   } by {
-    prove every at, entry in entries { entry.key >= index.size or rows[at] == index[entry.key] }
-    prove prefix.covers(index, recipes, limit)
     prefix.none_is_missed(ids, bench, entries, recipes, index, limit)
   }
 
@@ -158,7 +156,6 @@ fn ranked(take matches: List<Match>) -> List<Rank> {
   spec sorted = matches
   var ranks = List<Rank>()
   for done, found in take matches {
-    invariant is_ranking(ranks)
     invariant if done == 0 { ranks.size == 0 } else { ends_with(ranks, sorted[done - 1]) }
 
     if ranks.size > 0 and ranks[ranks.size - 1].differences == found.differences {

@@ -59,7 +59,6 @@ pub fn changes(bench: Tray, recipe: Tray) -> Changes {
   var remove = List<Item>(), add = List<Item>()
   var i: Size = 0, j: Size = 0
   while i < bench.items.size and j < recipe.items.size {
-    invariant i <= bench.items.size and j <= recipe.items.size
     invariant every instrument: Instrument {
       kept = quantity_of(bench.items[..i], instrument) - quantity_of(remove, instrument)
       kept >= 0

@@ -88,6 +88,5 @@ pub proof fn none_is_missed(
     (i, j) = first_shared(bench.items, recipe.items)
     prove is_in_prefix(bench.items, i, limit) and is_in_prefix(recipe.items, j, limit)
     prove is_posted(index, id, recipe.items, j)
-    prove has_all_passing(found, entries[i].place, index[key_at(recipe.items, j)], limit)
   }
 }

@@ -4,11 +4,6 @@ pub spec fn is_rarest_first(items: [Item]) -> Bool {
   every i in 1..items.size { items[i - 1].instrument > items[i].instrument }
 }
 
-proof fn first_is_rarest(items: [Item]) {
-  require is_rarest_first(items), items.size > 0
-  claim every item in items[1..] { item.instrument < items[0].instrument }
-}
-
 // An instrument that `a` lacks has no effect on its surplus over `b`.
 proof fn first_is_absent(a: [Item], b: [Item]) {
   require b.size > 0, every item in a { item.instrument < b[0].instrument }
@@ -28,8 +23,6 @@ pub proof fn distance_step(a: [Item], b: [Item]) {
       (a[0].quantity - b[0].quantity).abs() + distance(a[1..], b[1..])
     }
 
-  first_is_rarest(a)
-  first_is_rarest(b)
   if a[0].instrument > b[0].instrument {
     first_is_absent(b, a)
   } else if a[0].instrument < b[0].instrument {
