@@ -1,5 +1,7 @@
 // These tests run the real main on a simulated machine.
-import server/scenarios { CommandResult, read_file_bytes, run_command, write_file }
+import server/scenarios {
+  CommandResult, check_all_or_nothing, check_concurrent, read_file_bytes, run_command, write_file,
+}
 
 const demo_recipes: [u8] = embed "../demo/recipes.csv"
 const demo_bench: [u8] = embed "../demo/bench.txt"
@@ -121,4 +123,23 @@ test "find refuses a bad bench or a bad pack" with scenarios {
     expect run_command("find trays", input: "Saw")
       == refusal("trays: it's damaged. Make it again with `tray pack`")
   })
+}
+
+fn with_new_recipes(scene: fn()) {
+  with_demo_pack(() => {
+    write_file("bench", demo_bench)
+    write_file("new.csv", "recipe,instrument,quantity\nClamps,Mosquito clamp,3\n")
+    scene()
+  })
+}
+
+test "whatever fails during a repack, the pack is the old one or the new one" with scenarios {
+  with_new_recipes(() => check_all_or_nothing("pack new.csv -o trays", reads: ["find trays bench"]))
+}
+
+test "a repack can run beside a search or another repack" with scenarios {
+  other = each("find trays bench", "pack recipes.csv -o trays -d 2")
+  with_new_recipes(() => check_concurrent(other, "pack new.csv -o trays", reads: [
+    "find trays bench",
+  ]))
 }
