@@ -13,3 +13,17 @@
 4. Equally close recipes are shown as a tie, and a closer recipe always comes first.
 5. The index holds only each recipe's rarest few items.
 6. A damaged pack is refused, and isn't used to name a tray.
+
+## Other rules
+- Names of recipes and instruments match whatever their case and extra spaces. The first spelling in
+  the CSV file is the one that's printed. A blank name, or one with a control character, is refused.
+- Repeated rows of a recipe add up, and so do repeated lines on the bench.
+- One instrument's quantity in one tray is from 1 to 4,294,967,295. Anything else is refused.
+- The CSV file's columns may be in any order and case. Other columns and blank rows are ignored.
+- An instrument is rarer if fewer recipes use it, whatever their quantities.
+- An instrument on the bench that's in no recipe counts as a piece to remove, and is pointed out in
+  case it's misspelled. Names are never guessed.
+- A bench line that's a known instrument's whole name, such as `1 x 2 forceps`, is one of that
+  instrument. If it could also be a quantity of another known one, it's refused.
+- The recipes in a tie are listed by name. Removals come before additions, each rarest first.
+- An empty bench, a CSV file with no recipes, and a pack that would overwrite its CSV are refused.
