@@ -56,19 +56,39 @@ fn Draft.catalog(self) -> Catalog {
   Catalog { instruments: order.map(position => @instruments.names[position]), recipes }
 }
 
-fn find_column(reader: csv.Reader, name: Str) -> Size {
-  reader.names.find(name) else fail BadLine { line: reader.line, problem: :missing_column(name) }
+// Moves to the next row that isn't blank, and returns false if there's none.
+fn next_row(edit reader: csv.Reader) -> Bool {
+  while reader.next() {
+    if not reader.row.all(cell => cell.is_blank()) { return true }
+  }
+
+  false
 }
 
+fn find_column(header: [Text], line: Int, name: Str) -> Size {
+  at = header.find(name) else fail BadLine { line, problem: :missing_column(name) }
+  if header[at + 1..].has(name) { fail BadLine { line, problem: :bad_csv(:duplicate_column) } }
+  at
+}
+
+// `csv.named_reader` would refuse a short blank row, and two ignored columns of the same name.
 fn read_rows(text: Str) -> Draft {
-  var reader = csv.named_reader(text, ','), draft = Draft {}
-  reader.rename_columns(name => name.trim().lower_ascii())
-  recipe = find_column(reader, "recipe")
-  instrument = find_column(reader, "instrument")
-  quantity = find_column(reader, "quantity")
-  while reader.next() {
+  var reader = csv.reader(text, ','), draft = Draft {}
+  header: List<Text> = if next_row(edit reader) {
+    reader.row.map(name => name.trim().lower_ascii())
+  } else {
+    []
+  }
+
+  recipe = find_column(header, reader.line, "recipe")
+  instrument = find_column(header, reader.line, "instrument")
+  quantity = find_column(header, reader.line, "quantity")
+  while next_row(edit reader) {
     row = reader.row
-    if row.all(cell => cell.is_blank()) { continue }
+    if row.size != header.size {
+      fail BadLine { line: reader.line, problem: :bad_csv(:wrong_cell_count) }
+    }
+
     draft.add_row(row[recipe], row[instrument], row[quantity]) catch problem {
       fail BadLine { line: reader.line, problem }
     }

@@ -24,6 +24,19 @@ test "a spreadsheet's export is read" {
   expect catalog.recipes == [Recipe { name: "Minor", tray: tray_of([1, 1]) }]
 }
 
+test "a blank row is ignored, wherever it is and however many cells it has" {
+  blank = each("", "  ", ",", " ,, ", ",,,,")
+  expect parse("{blank}\n{header}{blank}\nA,Saw,1\n{blank}\n") == parse("{header}A,Saw,1\n")
+}
+
+test "a column's name may be repeated only if the column is ignored" {
+  expect parse("Note,recipe,instrument,quantity,Note\nx,A,Saw,1,y\n") == parse("{header}A,Saw,1\n")
+  expect parse("\nrecipe,instrument,quantity,Quantity\nA,Saw,1,2\n") fails BadLine {
+    line: 2,
+    problem: :bad_csv(:duplicate_column),
+  }
+}
+
 test "a mistake is reported by its line" {
   expect parse("") fails BadLine { line: 1, problem: :missing_column("recipe") }
   expect parse("recipe,instrument\n") fails BadLine {
@@ -32,6 +45,11 @@ test "a mistake is reported by its line" {
   }
 
   expect parse("{header}A,Saw\n") fails BadLine { line: 2, problem: :bad_csv(:wrong_cell_count) }
+  expect parse("{header}A,Saw,1,000\n") fails BadLine {
+    line: 2,
+    problem: :bad_csv(:wrong_cell_count),
+  }
+
   expect parse("{header}\n,Saw,1\n") fails BadLine { line: 3, problem: :blank_name }
   expect parse("{header}A,Saw,0\n") fails BadLine { line: 2, problem: :bad_quantity }
   expect parse("{header}A,Saw,4294967295\nA,Saw,1") fails BadLine { line: 3, problem: :too_many }
