@@ -38,27 +38,44 @@ pub type Pack {
   index: Table,
 }
 
-pub fn encode(catalog: Catalog, limit: Size) -> List<u8> {
+// What goes in a pack, with each table as its rows.
+data Contents {
+  limit: Size,
+  names: List<List<u8>>,
+  numbers: List<List<u8>>,
+  recipes: List<List<u8>>,
+  index: List<List<u8>>,
+}
+
+pub fn encode(catalog: Catalog, limit: Size) -> List<u8> { write(contents_of(catalog, limit)) }
+
+fn contents_of(catalog: Catalog, limit: Size) -> Contents {
   names = catalog.instruments
+  Contents {
+    limit,
+    names: names.map(name => copy name.text.bytes),
+    numbers: key_order(names).map(at => encode_number(at + 1, names[at])),
+    recipes: catalog.recipes.map(recipe => encode_recipe(recipe, names.size)),
+    index: index_of(catalog, limit).map(postings => encode_postings(postings)),
+  }
+}
+
+fn key_order(names: [Name]) -> List<Size> {
+  List.filled_by(names.size, at => Size(at)).sorted_by(at => names[at].key[..])
+}
+
+fn index_of(catalog: Catalog, limit: Size) -> List<List<Posting>> {
+  prefix.build_index(catalog.recipes.map(recipe => recipe.tray), catalog.instruments.size, limit)
+}
+
+fn write(contents: Contents) -> List<u8> {
   var out = copy magic.bytes
   out.push(version)
-  put_number(edit out, limit)
-  tables.write(edit out, names, (edit row, name) => row.extend(name.text))
-
-  by_key = List.filled_by(names.size, at => at).sorted_by(at => names[at].key[..])
-  tables.write(edit out, by_key, (edit row, at) => {
-    put_number(edit row, at + 1)
-    row.extend(names[at].key)
-  })
-
-  tables.write(
-    edit out,
-    catalog.recipes,
-    (edit row, recipe) => put_recipe(edit row, recipe, names.size),
-  )
-
-  index = prefix.build_index(catalog.recipes.map(recipe => recipe.tray), names.size, limit)
-  tables.write(edit out, index, (edit row, postings) => put_postings(edit row, postings))
+  put_number(edit out, contents.limit)
+  tables.write(edit out, contents.names)
+  tables.write(edit out, contents.numbers)
+  tables.write(edit out, contents.recipes)
+  tables.write(edit out, contents.index)
   out.put_le32(crc.crc32c(0, out))
   out
 }
@@ -69,24 +86,36 @@ fn put_number(edit out: List<u8>, number: Int) {
   leb128.put(edit out, u64(number))
 }
 
-fn put_recipe(edit out: List<u8>, recipe: Recipe, instrument_count: Size) {
-  require every item in recipe.tray.items { item.instrument <= instrument_count }
-
-  cursor.put_length_prefixed(edit out, recipe.name)
-  var previous: Int = instrument_count + 1
-  for item in recipe.tray.items {
-    put_number(edit out, previous - item.instrument)
-    put_number(edit out, item.quantity)
-    previous = item.instrument
-  }
+fn encode_number(instrument: Instrument, name: Name) -> List<u8> {
+  var row = List<u8>()
+  put_number(edit row, instrument)
+  row.extend(name.key)
+  row
 }
 
-fn put_postings(edit out: List<u8>, postings: [Posting]) {
-  for posting in postings {
-    put_number(edit out, posting.recipe)
-    put_number(edit out, posting.place.ahead)
-    put_number(edit out, posting.place.rest)
+fn encode_recipe(recipe: Recipe, instrument_count: Size) -> List<u8> {
+  require every item in recipe.tray.items { item.instrument <= instrument_count }
+
+  var row = List<u8>(), previous: Int = instrument_count + 1
+  cursor.put_length_prefixed(edit row, recipe.name)
+  for item in recipe.tray.items {
+    put_number(edit row, previous - item.instrument)
+    put_number(edit row, item.quantity)
+    previous = item.instrument
   }
+
+  row
+}
+
+fn encode_postings(postings: [Posting]) -> List<u8> {
+  var row = List<u8>()
+  for posting in postings {
+    put_number(edit row, posting.recipe)
+    put_number(edit row, posting.place.ahead)
+    put_number(edit row, posting.place.rest)
+  }
+
+  row
 }
 
 pub fn open(file: [u8]) -> Pack fails Unreadable {

@@ -1,6 +1,6 @@
 fn written(rows: [List<u8>]) -> List<u8> {
   var out = List<u8>()
-  write(edit out, rows, (edit bytes, row) => bytes.extend(row))
+  write(edit out, rows)
   out
 }
 
