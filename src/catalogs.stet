@@ -1,9 +1,9 @@
 // Reads recipes from CSV, and numbers their instruments by rarity.
 import csv
-import ./fields { BadLine, Name, Register }
+import ./fields { BadLine, Name, Register, Spelling }
 import ./trays { Instrument, Item, Quantity, Tray }
 
-pub data Recipe { name: Text, tray: Tray }
+pub data Recipe { name: Spelling, tray: Tray }
 
 pub data Catalog {
   instruments: List<Name>,  // From the commonest, which is number 1, to the rarest.

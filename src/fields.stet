@@ -3,8 +3,15 @@ import csv
 import unicode
 import ./trays { Quantity, max_quantity }
 
+// A name as it's printed, which can't be mistaken for a blank line or spill onto another.
+pub type Spelling = Text where is_printable(it)
+
+pub fn is_printable(text: Str) -> Bool {
+  not text.is_blank() and not text.chars.any(c => c.is_unsafe_to_print())
+}
+
 // Two names mean the same thing if their keys are equal. `text` is the spelling to print.
-pub type Name { pub readonly text: Text, pub readonly key: Text }
+pub type Name { pub readonly text: Spelling, pub readonly key: Text }
 
 pub type Problem =
   | not_utf8
@@ -47,9 +54,8 @@ pub fn decode_text(input: [u8]) -> Str {
 // Case and extra spaces make no difference. A name that couldn't be printed as it is, is refused.
 pub fn parse_name(typed: Str) -> Name {
   text = unicode.words(typed).join(" ")
-  if text.is_empty() { fail Problem.blank_name }
-  if text.chars.any(c => c.is_unsafe_to_print()) { fail Problem.control_character }
-  Name { key: unicode.name_key(text), text }
+  if text.is_blank() { fail Problem.blank_name }
+  Name { key: unicode.name_key(text), text: Spelling.of(text) else fail Problem.control_character }
 }
 
 // Gives each different name a position, in the order in which they're first seen.

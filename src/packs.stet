@@ -15,7 +15,7 @@ import crc
 import cursor { Cursor }
 import leb128
 import ./catalogs { Catalog, Recipe }
-import ./fields { Name }
+import ./fields { Name, Spelling }
 import ./prefix { Key, PieceCount, Place, Posting, RecipeId }
 import ./tables { Table }
 import ./trays { Instrument, Item, Quantity, Tray }
@@ -199,8 +199,11 @@ fn read_number(edit row: Cursor) -> Int fails Unreadable {
   Int.of(number) else fail :damaged
 }
 
-fn read_name(bytes: [u8]) -> Text fails Unreadable {
+fn read_name(bytes: [u8]) -> Spelling fails Unreadable {
+  claim every name: Spelling {
+    if bytes == name.bytes { succeeds and result == name }
+  }
+
   text = bytes.utf8() else fail :damaged
-  name = fields.parse_name(text) catch _ { fail :damaged }
-  name.text
+  Spelling.of(text) else fail :damaged
 }
