@@ -80,8 +80,11 @@ fn write(contents: Contents) -> List<u8> {
   out
 }
 
+spec fn varint(number: Int) -> [u8] { leb128.encoding(max(number, 0)) }
+
 fn put_number(edit out: List<u8>, number: Int) {
   require number >= 0
+  claim out == old out + varint(number)
 
   leb128.put(edit out, u64(number))
 }
@@ -93,12 +96,31 @@ fn encode_number(instrument: Instrument, name: Name) -> List<u8> {
   row
 }
 
+spec fn items_bytes(items: [Item], previous: Int) -> [u8] {
+  claim (result.size == 0) == (items.size == 0)
+
+  item = items.first() else return []
+  varint(previous - item.instrument)
+    + varint(item.quantity)
+    + items_bytes(items[1..], item.instrument)
+}
+
+spec fn recipe_row(recipe: Recipe, instrument_count: Int) -> [u8] {
+  varint(recipe.name.size)
+    + recipe.name.bytes
+    + items_bytes(recipe.tray.items, instrument_count + 1)
+}
+
 fn encode_recipe(recipe: Recipe, instrument_count: Size) -> List<u8> {
   require every item in recipe.tray.items { item.instrument <= instrument_count }
+  claim result == recipe_row(recipe, instrument_count)
 
   var row = List<u8>(), previous: Int = instrument_count + 1
   cursor.put_length_prefixed(edit row, recipe.name)
-  for item in recipe.tray.items {
+  for done, item in recipe.tray.items {
+    invariant row + items_bytes(recipe.tray.items[done..], previous)
+      == recipe_row(recipe, instrument_count)
+
     put_number(edit row, previous - item.instrument)
     put_number(edit row, item.quantity)
     previous = item.instrument
@@ -107,7 +129,15 @@ fn encode_recipe(recipe: Recipe, instrument_count: Size) -> List<u8> {
   row
 }
 
+spec fn posting_bytes(posting: Posting) -> List<u8> {
+  varint(posting.recipe) + varint(posting.place.ahead) + varint(posting.place.rest)
+}
+
+spec fn postings_row(postings: [Posting]) -> [u8] { postings.flat_map(posting_bytes) }
+
 fn encode_postings(postings: [Posting]) -> List<u8> {
+  claim result == postings_row(postings)
+
   var row = List<u8>()
   for posting in postings {
     put_number(edit row, posting.recipe)
@@ -151,7 +181,7 @@ pub fn Pack.find_instrument(self, name: Name) -> Instrument? fails Unreadable {
   var low: Size = 0, high = @numbers.size()
   while low < high {
     middle = (low + high) / 2
-    var row = open_row(@numbers, middle)
+    var row = cursor.new(@numbers.row(middle) else fail :damaged)
     number = read_number(edit row)
     if not (1 <= number <= @instrument_count()) { fail :damaged }
     if row.rest == name.key.bytes { return number }
@@ -162,10 +192,36 @@ pub fn Pack.find_instrument(self, name: Name) -> Instrument? fails Unreadable {
 }
 
 pub fn Pack.recipe(self, id: RecipeId) -> Recipe fails Unreadable {
-  var row = open_row(@recipes, id)
+  decode_recipe(@recipes.row(id) else fail :damaged, @instrument_count())
+}
+
+spec fn is_recipe_row(bytes: [u8], recipe: Recipe, instrument_count: Int) -> Bool {
+  bytes == recipe_row(recipe, instrument_count)
+    and every item in recipe.tray.items { item.instrument <= instrument_count }
+}
+
+fn decode_recipe(bytes: [u8], instrument_count: Size) -> Recipe fails Unreadable {
+  claim never panics
+  claim terminates
+  claim every recipe: Recipe {
+    if is_recipe_row(bytes, recipe, instrument_count) { succeeds and result == recipe }
+  }
+
+  var row = cursor.new(bytes)
   name = read_name(row.length_prefixed() catch _ { fail :damaged })
-  var items = List<Item>(), previous: Int = @instrument_count() + 1
+  var items = List<Item>(), previous: Int = instrument_count + 1
   while not row.is_at_end() {
+    invariant every recipe: Recipe {
+      if is_recipe_row(bytes, recipe, instrument_count) {
+        name == recipe.name
+          and items.is_prefix_of(recipe.tray.items)
+          and row.rest == items_bytes(recipe.tray.items[items.size..], previous)
+      }
+    }
+
+    invariant previous
+      == if items.last() is some(item) { item.instrument } else { instrument_count + 1 }
+
     gap = read_number(edit row)
     if not (1 <= gap < previous) { fail :damaged }
     quantity = Quantity.of(read_number(edit row)) else fail :damaged
@@ -179,22 +235,50 @@ pub fn Pack.recipe(self, id: RecipeId) -> Recipe fails Unreadable {
 // An instrument that's in no recipe has a number above all of the pack's, and no postings.
 pub fn Pack.postings(self, key: Key) -> List<Posting> fails Unreadable {
   if key > @instrument_count() { return [] }
-  var row = open_row(@index, key), found = List<Posting>()
+  decode_postings(@index.row(key) else fail :damaged)
+}
+
+fn decode_postings(bytes: [u8]) -> List<Posting> fails Unreadable {
+  claim never panics
+  claim terminates
+  claim every postings: List<Posting> {
+    if bytes == postings_row(postings) { succeeds and result == postings }
+  }
+
+  var row = cursor.new(bytes), found = List<Posting>()
   while not row.is_at_end() {
-    recipe = RecipeId.of(read_number(edit row)) else fail :damaged
-    ahead = Size.of(read_number(edit row)) else fail :damaged
-    rest = PieceCount.of(read_number(edit row)) else fail :damaged
-    found.push(Posting { recipe, place: Place { ahead, rest } })
+    invariant every postings: List<Posting> {
+      if bytes == postings_row(postings) {
+        found.is_prefix_of(postings) and row.rest == postings_row(postings[found.size..])
+      }
+    }
+
+    found.push(read_posting(edit row))
   }
 
   found
 }
 
-fn open_row(rows: Table, at: Size) -> Cursor fails Unreadable {
-  cursor.new(rows.row(at) else fail :damaged)
+fn read_posting(edit row: Cursor) -> Posting fails Unreadable {
+  claim every posting: Posting {
+    if (old row.rest).starts_with(posting_bytes(posting)) {
+      succeeds and result == posting and old row.rest == posting_bytes(posting) + row.rest
+    }
+  }
+
+  recipe = RecipeId.of(read_number(edit row)) else fail :damaged
+  ahead = Size.of(read_number(edit row)) else fail :damaged
+  rest = PieceCount.of(read_number(edit row)) else fail :damaged
+  Posting { recipe, place: Place { ahead, rest } }
 }
 
 fn read_number(edit row: Cursor) -> Int fails Unreadable {
+  claim every number: Int {
+    if number >= 0 and (old row.rest).starts_with(varint(number)) {
+      succeeds and result == number and old row.rest == varint(number) + row.rest
+    }
+  }
+
   number = row.varint() catch _ { fail :damaged }
   Int.of(number) else fail :damaged
 }
