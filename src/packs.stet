@@ -60,7 +60,20 @@ fn contents_of(catalog: Catalog, limit: Size) -> Contents {
   }
 }
 
+// Whether these are the positions of all the names, in the order of their keys.
+spec fn is_key_order(order: [Size], names: [Name]) -> Bool {
+  (every at in order { at < names.size })
+    and (every at in 0..names.size {
+      any listed in order { listed == at }
+    })
+    and every j in 0..order.size {
+      every i in 0..j { not names[order[j]].key.less(names[order[i]].key) }
+    }
+}
+
 fn key_order(names: [Name]) -> List<Size> {
+  claim is_key_order(result, names)
+
   List.filled_by(names.size, at => Size(at)).sorted_by(at => names[at].key[..])
 }
 
@@ -89,7 +102,11 @@ fn put_number(edit out: List<u8>, number: Int) {
   leb128.put(edit out, u64(number))
 }
 
+spec fn number_row(instrument: Int, name: Name) -> [u8] { varint(instrument) + name.key.bytes }
+
 fn encode_number(instrument: Instrument, name: Name) -> List<u8> {
+  claim result == number_row(instrument, name)
+
   var row = List<u8>()
   put_number(edit row, instrument)
   row.extend(name.key)
@@ -176,10 +193,39 @@ pub fn Pack.instrument_name(self, instrument: Instrument) -> Text fails Unreadab
   read_name(@names.row(instrument - 1) else fail :damaged)
 }
 
+spec fn Pack.lists_keys(self, names: [Name], order: [Size]) -> Bool {
+  is_key_order(order, names)
+    and @instrument_count() == names.size
+    and @numbers.size() == order.size
+    and every rank, at in order {
+      @numbers.row(rank) is some(row) and row == number_row(at + 1, names[at])
+    }
+}
+
+// Whether `found` is the number of an instrument of that name, or none if there isn't one.
+pub spec fn is_number_of(found: Instrument?, name: Name, instruments: [Name]) -> Bool {
+  match found {
+    some(number) => number <= instruments.size and instruments[number - 1].key == name.key
+    none => every known in instruments { known.key != name.key }
+  }
+}
+
 // Returns none if no recipe has an instrument of that name.
 pub fn Pack.find_instrument(self, name: Name) -> Instrument? fails Unreadable {
+  claim never panics
+  claim terminates
+  claim every names: List<Name>, order: List<Size> {
+    if @lists_keys(names, order) { succeeds and is_number_of(result, name, names) }
+  }
+
   var low: Size = 0, high = @numbers.size()
   while low < high {
+    invariant every names: List<Name>, order: List<Size> {
+      if @lists_keys(names, order) {
+        every rank, at in order { names[at].key != name.key or low <= rank < high }
+      }
+    }
+
     middle = (low + high) / 2
     var row = cursor.new(@numbers.row(middle) else fail :damaged)
     number = read_number(edit row)
