@@ -53,6 +53,21 @@ pub spec fn covers(index: [List<Posting>], recipes: [Tray], limit: Int) -> Bool 
   }
 }
 
+spec fn is_for_prefix(posting: Posting, key: Int, recipes: [Tray], limit: Int) -> Bool {
+  recipes.get(posting.recipe) is some(tray) and any at in 0..=tray.items.size {
+    is_in_prefix(tray.items, at, limit)
+      and key == key_at(tray.items, at)
+      and is_place_of(posting.place, tray.items, at)
+  }
+}
+
+// Whether each posting is for an item in its recipe's prefix.
+pub spec fn has_only_prefixes(index: [List<Posting>], recipes: [Tray], limit: Int) -> Bool {
+  every key, postings in index {
+    every posting in postings { is_for_prefix(posting, key, recipes, limit) }
+  }
+}
+
 pub spec fn has_all_close(ids: [RecipeId], bench: Tray, recipes: [Tray], limit: Int) -> Bool {
   every id, recipe in recipes {
     if distance(bench.items, recipe.items) <= limit {
@@ -93,7 +108,9 @@ pub fn rarest_items(tray: Tray, limit: Size) -> List<Entry> {
 
 // Returns the postings for each key. They serve any search for up to `limit` differences.
 pub fn build_index(recipes: [Tray], instrument_count: Size, limit: Size) -> List<List<Posting>> {
+  claim result.size == instrument_count + 1
   claim covers(result, recipes, limit)
+  claim has_only_prefixes(result, recipes, limit)
 
   // However large the recipes are, the index only has a few postings for each.
   claim result.sum(postings => postings.size) <= recipes.size * (limit + 1)
