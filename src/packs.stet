@@ -11,6 +11,8 @@
 //
 // The numbers in a row are varints. A recipe's first item counts down from one above the rarest
 // instrument. tables.stet has the layout of a table.
+part proofs/packs
+
 import crc
 import cursor { Cursor }
 import leb128
@@ -47,17 +49,47 @@ data Contents {
   index: List<List<u8>>,
 }
 
-pub fn encode(catalog: Catalog, limit: Size) -> List<u8> { write(contents_of(catalog, limit)) }
+// Whether the pack gives back these instruments, by number and by name.
+pub spec fn Pack.has_instruments(self, names: [Name]) -> Bool {
+  @instrument_count() == names.size
+    and (every at, name in names { @instrument_name(at + 1) returns text and text == name.text })
+    and every name: Name {
+      @find_instrument(name) returns found and is_number_of(found, name, names)
+    }
+}
 
-fn contents_of(catalog: Catalog, limit: Size) -> Contents {
+pub spec fn Pack.has_recipes(self, recipes: [Recipe]) -> Bool {
+  @recipe_count() == recipes.size
+    and every id, recipe in recipes { @recipe(id) returns found and found == recipe }
+}
+
+pub spec fn Pack.has_index(self, index: [List<Posting>]) -> Bool {
+  index.size == @instrument_count() + 1
+    and every key, row in index { @postings(key) returns listed and listed == row }
+}
+
+pub fn encode(catalog: Catalog, limit: Size) -> List<u8> {
+  // Whatever is packed can be opened, and reads back exactly.
+  claim open(result) returns pack
+    and pack.limit == limit
+    and pack.has_instruments(catalog.instruments)
+    and pack.has_recipes(catalog.recipes)
+    and pack.has_index(index_of(catalog, limit))
+
   names = catalog.instruments
-  Contents {
+  order = key_order(names)
+  index = index_of(catalog, limit)
+  contents = Contents {
     limit,
     names: names.map(name => copy name.text.bytes),
-    numbers: key_order(names).map(at => encode_number(at + 1, names[at])),
+    numbers: order.map(at => encode_number(at + 1, names[at])),
     recipes: catalog.recipes.map(recipe => encode_recipe(recipe, names.size)),
-    index: index_of(catalog, limit).map(postings => encode_postings(postings)),
+    index: index.map(postings => encode_postings(postings)),
   }
+
+  file = write(contents)
+  proof rows_decode(open(file), contents, catalog, order, index)
+  file
 }
 
 // Whether these are the positions of all the names, in the order of their keys.
@@ -77,11 +109,31 @@ fn key_order(names: [Name]) -> List<Size> {
   List.filled_by(names.size, at => Size(at)).sorted_by(at => names[at].key[..])
 }
 
-fn index_of(catalog: Catalog, limit: Size) -> List<List<Posting>> {
+pub fn index_of(catalog: Catalog, limit: Size) -> List<List<Posting>> {
   prefix.build_index(catalog.recipes.map(recipe => recipe.tray), catalog.instruments.size, limit)
 }
 
+spec fn body_bytes(contents: Contents) -> [u8] {
+  varint(contents.limit)
+    + tables.encoding(contents.names)
+    + tables.encoding(contents.numbers)
+    + tables.encoding(contents.recipes)
+    + tables.encoding(contents.index)
+}
+
+spec fn ends_with_checksum(file: [u8]) -> Bool {
+  end = file.size - checksum_size
+  end >= 0 and file.load_le32(end) == crc.crc32c(0, file[..end])
+}
+
+spec fn is_file_of(file: [u8], contents: Contents) -> Bool {
+  ends_with_checksum(file)
+    and file[..file.size - checksum_size] == magic.bytes + [version] + body_bytes(contents)
+}
+
 fn write(contents: Contents) -> List<u8> {
+  claim is_file_of(result, contents)
+
   var out = copy magic.bytes
   out.push(version)
   put_number(edit out, contents.limit)
@@ -166,6 +218,13 @@ fn encode_postings(postings: [Posting]) -> List<u8> {
 }
 
 pub fn open(file: [u8]) -> Pack fails Unreadable {
+  claim never panics
+  claim terminates
+  claim if not ends_with_checksum(file) { fails }
+  claim every contents: Contents {
+    if is_file_of(file, contents) { succeeds and result.has_contents(contents) }
+  }
+
   if not file.starts_with(magic) { fail :not_a_pack }
   end = file.size - checksum_size
   body = file.slice(magic.size + 1, end) else fail :damaged
@@ -175,6 +234,10 @@ pub fn open(file: [u8]) -> Pack fails Unreadable {
 }
 
 fn read_body(body: [u8]) -> Pack {
+  claim every contents: Contents {
+    if body == body_bytes(contents) { succeeds and result.has_contents(contents) }
+  }
+
   var input = cursor.new(body)
   limit = input.varint_size()
   names = tables.read(edit input)

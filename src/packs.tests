@@ -16,8 +16,7 @@ test "the format, worked by hand" {
   ])
 }
 
-test "a pack gives back its names, recipes and index" (recipes: List<Pile>, limit: Size) {
-  catalog = catalogs.parse(csv_of(recipes))
+fn expect_round_trip(catalog: Catalog, limit: Size) {
   file = encode(catalog, limit)
   pack = open(file)
   expect pack.limit == limit and pack.recipe_count() == catalog.recipes.size
@@ -32,6 +31,22 @@ test "a pack gives back its names, recipes and index" (recipes: List<Pile>, limi
   index = prefix.build_index(contents, catalog.instruments.size, limit)
   for key, postings in index { expect pack.postings(key) == postings }
   expect pack.postings(index.size) == []
+}
+
+test "a pack gives back its names, recipes and index" (recipes: List<Pile>, limit: Size) {
+  expect_round_trip(catalogs.parse(csv_of(recipes)), limit)
+}
+
+// `encode`'s claim covers the packs that it returns. This shows that it returns one at the
+// extremes.
+test "a pack gives back long names, hundreds of instruments and the largest numbers" {
+  var text = "recipe,instrument,quantity\n"
+  for at in 0..300 {
+    name = "{"\u{9397}".repeat(at)} P\u{e9}an {at}"
+    text.add("All,{name},{trays.max_quantity}\n{name},{name},{1 << (at % 32)}\n{name},Tray,1\n")
+  }
+
+  expect_round_trip(catalogs.parse(text), each(0, 128, Size.largest()))
 }
 
 test "a pack that's cut short, or has any bit flipped, is refused" {
