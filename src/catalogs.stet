@@ -13,6 +13,8 @@ pub data Catalog {
     every item in recipe.tray.items { item.instrument <= instruments.size }
   }
 
+pub fn Catalog.trays(self) -> List<Tray> { @recipes.map(recipe => recipe.tray) }
+
 // The rows so far. `contents` has each recipe's quantities, by the positions in the registers.
 type Draft {
   recipes: Register = Register(),

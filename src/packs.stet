@@ -110,7 +110,7 @@ fn key_order(names: [Name]) -> List<Size> {
 }
 
 pub fn index_of(catalog: Catalog, limit: Size) -> List<List<Posting>> {
-  prefix.build_index(catalog.recipes.map(recipe => recipe.tray), catalog.instruments.size, limit)
+  prefix.build_index(catalog.trays(), catalog.instruments.size, limit)
 }
 
 spec fn body_bytes(contents: Contents) -> [u8] {

@@ -131,11 +131,18 @@ fn can_be_close(a: Place, b: Place, limit: Size) -> Bool {
   (a.rest - b.rest).abs() <= limit - a.ahead - b.ahead
 }
 
+spec fn is_listed(id: Int, rows: [List<Posting>]) -> Bool {
+  any row in rows {
+    any posting in row { posting.recipe == id }
+  }
+}
+
 // Returns the recipes that are worth comparing with the bench, in order and once each. `entries` is
 // the bench's prefix, and `rows` has the postings for each of its keys.
 pub fn candidates(entries: [Entry], rows: [List<Posting>], limit: Size) -> List<RecipeId> {
   require rows.size == entries.size
   claim every at, entry in entries { has_all_passing(result, entry.place, rows[at], limit) }
+  claim every id in result { is_listed(id, rows) }
   claim every at in 1..result.size { result[at - 1] < result[at] }
 
   var found = List<RecipeId>()

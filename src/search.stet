@@ -1,4 +1,5 @@
 // Finds the recipes that are close to the bench, and ranks them.
+import ./catalogs { Catalog, Recipe }
 import ./packs { Pack }
 import ./prefix { Posting, RecipeId }
 import ./trays { Changes, Tray, distance }
@@ -11,23 +12,28 @@ pub data Rank { differences: Int, matches: List<Match> }
 // `checked` is how many recipes were compared with the bench in full.
 pub data Findings { ranks: List<Rank>, checked: Size }
 
-// Whether the pack reads back as these recipes, and as an index that covers them. That a pack from
-// `packs.encode` does so is only tested.
+// Whether the pack reads back as these recipes, and as an index that covers them.
 spec fn holds(pack: Pack, recipes: [Tray], index: [List<Posting>]) -> Bool {
   recipes.size == pack.recipe_count()
-    and index.size == pack.instrument_count() + 1
     and (every id, tray in recipes { pack.recipe(id) returns recipe and recipe.tray == tray })
-    and (every key, row in index { pack.postings(key) returns listed and listed == row })
+    and pack.has_index(index)
     and prefix.covers(index, recipes, pack.limit)
 }
 
+spec fn is_intact(pack: Pack, recipes: [Tray], index: [List<Posting>]) -> Bool {
+  holds(pack, recipes, index) and prefix.has_only_prefixes(index, recipes, pack.limit)
+}
+
 // Whether a match has its recipe's name, its true distance, and changes that produce it.
-spec fn is_accurate(found: Match, pack: Pack, bench: Tray) -> Bool {
-  pack.recipe(found.id) returns recipe
-    and found.name == recipe.name
+spec fn is_match_for(found: Match, recipe: Recipe, bench: Tray) -> Bool {
+  found.name == recipe.name
     and found.differences == distance(bench.items, recipe.tray.items)
     and found.differences == trays.pieces(found.changes.remove) + trays.pieces(found.changes.add)
     and trays.produces(bench, found.changes, recipe.tray)
+}
+
+spec fn is_accurate(found: Match, pack: Pack, bench: Tray) -> Bool {
+  pack.recipe(found.id) returns recipe and is_match_for(found, recipe, bench)
 }
 
 spec fn is_ranked(ranks: [Rank], id: Int) -> Bool {
@@ -46,7 +52,43 @@ spec fn is_ranking(ranks: [Rank]) -> Bool {
     }
 }
 
+// Whether the ranks have every recipe within the limit and no other, with changes that produce it.
+pub spec fn is_answer(ranks: [Rank], catalog: Catalog, bench: Tray, limit: Int) -> Bool {
+  is_ranking(ranks)
+    and (every id, recipe in catalog.recipes {
+      if distance(bench.items, recipe.tray.items) <= limit { is_ranked(ranks, id) }
+    })
+    and every rank in ranks {
+      every found in rank.matches {
+        catalog.recipes.get(found.id) is some(recipe)
+          and is_match_for(found, recipe, bench)
+          and found.differences <= limit
+      }
+    }
+}
+
+// Searching what `packs.encode` wrote never fails, and gives the right answer for its catalog.
+pub proof fn packed_recipes_are_found(
+  catalog: Catalog,
+  packed_for: Size,
+  bench: Tray,
+  limit: Size,
+) {
+  claim if packs.encode(catalog, packed_for) returns file {
+    is_answer(find(packs.open(file), bench, limit).ranks, catalog, bench, limit)
+  }
+
+  if packs.encode(catalog, packed_for) returns file {
+    prove is_intact(packs.open(file), catalog.trays(), packs.index_of(catalog, packed_for))
+  }
+}
+
 pub fn find(pack: Pack, bench: Tray, limit: Size) -> Findings {
+  // A good pack is never called damaged.
+  claim every recipes: List<Tray>, index: List<List<Posting>> {
+    if is_intact(pack, recipes, index) { succeeds }
+  }
+
   // No recipe within the limit is missed.
   claim if succeeds {
     every recipes: List<Tray>, index: List<List<Posting>> {
@@ -73,6 +115,12 @@ pub fn find(pack: Pack, bench: Tray, limit: Size) -> Findings {
 }
 
 fn candidates(pack: Pack, bench: Tray, limit: Size) -> List<RecipeId> {
+  claim every recipes: List<Tray>, index: List<List<Posting>> {
+    if is_intact(pack, recipes, index) {
+      succeeds and every id in result { id < recipes.size }
+    }
+  }
+
   claim if succeeds {
     every at in 1..result.size { result[at - 1] < result[at] }
   }
@@ -102,6 +150,7 @@ fn candidates(pack: Pack, bench: Tray, limit: Size) -> List<RecipeId> {
 
 fn close_matches(pack: Pack, bench: Tray, limit: Size, ids: [RecipeId]) -> List<Match> {
   require every at in 1..ids.size { ids[at - 1] < ids[at] }
+  claim if every id in ids { pack.recipe(id) succeeds } { succeeds }
   claim if succeeds {
     every at in 1..result.size { result[at - 1].id < result[at].id }
   }
