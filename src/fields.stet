@@ -65,10 +65,27 @@ pub type Register {
   // Most rows repeat a spelling exactly, and this saves working out its key again.
   by_spelling: Map<Text, Size> = Map(),
 }
+  // No name has two positions.
+  claim every at, name in @names { @by_key.get(name.key) == at }
+  claim every key, at in @by_key { at < @names.size and @names[at].key == key }
+  claim every typed, at in @by_spelling { at < @names.size and spells(typed, @names[at]) }
+
+// Whether this is one of the ways to type the name.
+pub spec fn spells(typed: Str, name: Name) -> Bool {
+  parse_name(typed) returns parsed and parsed.key == name.key
+}
 
 pub fn Register.new() -> Register { Register {} }
 
 pub fn Register.position_of(edit self, typed: Str) -> Size {
+  claim succeeds == (parse_name(typed) succeeds)
+  claim if succeeds { result < @names.size and spells(typed, @names[result]) }
+  claim if succeeds and result == old @names.size {
+    @names == old @names + [parse_name(typed)]
+  } else {
+    @names == old @names
+  }
+
   if @by_spelling.get(typed) is some(known) { return known }
   name = parse_name(typed)
   position = @by_key.get_or_insert(name.key, @names.size)
@@ -82,8 +99,19 @@ pub fn parse_quantity(typed: Str) -> Quantity {
   Quantity.of(number) else fail Problem.bad_quantity
 }
 
+pub spec fn total_of(totals: Map<Size, Quantity>, instrument: Int) -> Int {
+  totals.get(instrument) else 0
+}
+
 // Counts some more of an instrument, which may have been listed already.
 pub fn tally(edit totals: Map<Size, Quantity>, instrument: Size, quantity: Quantity) {
+  spec before = total_of(old totals, instrument)
+  claim succeeds == (before + quantity <= max_quantity)
+  claim every other: Size {
+    total_of(totals, other)
+      == total_of(old totals, other) + if succeeds and other == instrument { quantity } else { 0 }
+  }
+
   so_far: Int = totals.get(instrument) else 0
   totals[instrument] = Quantity.of(so_far + quantity) else fail Problem.too_many
 }
