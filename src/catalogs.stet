@@ -1,17 +1,28 @@
 // Reads recipes from CSV, and numbers their instruments by rarity.
+part proofs/catalogs
+
 import csv
-import ./fields { BadLine, Name, Register, Spelling }
-import ./trays { Instrument, Item, Quantity, Tray }
+import ./fields { BadLine, Name, Register, Spelling, total_of }
+import ./trays { Instrument, Item, Quantity, Tray, quantity_of }
 
 pub data Recipe { name: Spelling, tray: Tray }
 
-pub data Catalog {
-  instruments: List<Name>,  // From the commonest, which is number 1, to the rarest.
-  recipes: List<Recipe>,    // In order of name.
+pub type Catalog {
+  pub readonly instruments: List<Name>,  // From the commonest, which is number 1, to the rarest.
+  pub readonly recipes: List<Recipe>,    // In order of name.
 }
   where every recipe in recipes {
     every item in recipe.tray.items { item.instrument <= instruments.size }
   }
+  // An instrument with a higher number is never in more recipes.
+  claim every rarer in 1..=@instruments.size {
+    every commoner in 1..rarer { use_count(@recipes, rarer) <= use_count(@recipes, commoner) }
+  }
+
+// How many of the recipes have the instrument, whatever their quantities.
+pub spec fn use_count(recipes: [Recipe], instrument: Int) -> Int {
+  recipes.count(recipe => quantity_of(recipe.tray.items, instrument) > 0)
+}
 
 pub fn Catalog.trays(self) -> List<Tray> { @recipes.map(recipe => recipe.tray) }
 
@@ -21,6 +32,7 @@ type Draft {
   instruments: Register = Register(),
   contents: List<Map<Size, Quantity>> = [],
 }
+  claim @contents.size == @recipes.names.size
 
 fn Draft.add_row(edit self, recipe: Str, instrument: Str, quantity: Str) {
   at = @recipes.position_of(recipe)
@@ -29,31 +41,94 @@ fn Draft.add_row(edit self, recipe: Str, instrument: Str, quantity: Str) {
   fields.tally(edit @contents[at], position, fields.parse_quantity(quantity))
 }
 
-// An instrument is rarer if fewer recipes use it. Names settle ties, so row order doesn't matter.
-fn Draft.commonest_first(self) -> List<Size> {
-  names = @instruments.names
-  var recipe_counts = List.filled(names.size, 0)
-  for totals in @contents {
-    for position, _ in totals { recipe_counts[position] += 1 }
+spec fn Draft.use_count(self, position: Int) -> Int {
+  @contents.count(totals => totals.has(position))
+}
+
+fn Draft.use_counts(self) -> List<Int> {
+  claim result.size == @instruments.names.size
+  claim every position, count in result { count == @use_count(position) }
+
+  var counts = List.filled(@instruments.names.size, 0)
+  for done, totals in @contents {
+    invariant every at, count in counts {
+      count == @contents[..done].count(earlier => earlier.has(at))
+    }
+
+    spec before = counts
+    for position, _ in totals {
+      invariant counts.size == before.size
+      invariant every at, count in counts {
+        count == before[at] + Int(totals.has(at) and not _rest.has(at))
+      }
+
+      counts[position] += 1
+    }
   }
 
-  List
-    .filled_by(names.size, at => Size(at))
-    .sorted_by(at => (-recipe_counts[at], names[at].key[..]))
+  counts
+}
+
+// An instrument is rarer if fewer recipes use it. Names settle ties, so row order doesn't matter.
+fn Draft.commonest_first(self) -> List<Size> {
+  claim is_ordering(result, @instruments.names.size)
+  claim every j in 0..result.size {
+    every i in 0..j { @use_count(result[j]) <= @use_count(result[i]) }
+  }
+
+  names = @instruments.names
+  counts = @use_counts()
+  positions(names.size).sorted_by(at => (-counts[at], names[at].key[..]))
+}
+
+fn positions(count: Size) -> List<Size> {
+  claim is_ordering(result, count)
+
+  List.filled_by(count, at => Size(at))
+}
+
+// Returns the number for the instrument at each position.
+fn numbering(order: [Size]) -> List<Instrument> {
+  proved require is_ordering(order, order.size)
+  claim is_numbering(result, order)
+
+  proof ordering_has_each_once(order)
+  var numbers = List.filled(order.size, Instrument(1))
+  for rank, position in order {
+    invariant every earlier in 0..rank { numbers[order[earlier]] == earlier + 1 }
+
+    numbers[position] = rank + 1
+  }
+
+  numbers
+}
+
+fn renumbered(totals: Map<Size, Quantity>, numbers: [Instrument]) -> Tray {
+  proved require numbers.all_distinct(number => number)
+  claim every position, number in numbers {
+    quantity_of(result.items, number) == total_of(totals, position)
+  }
+
+  items = totals.map((position, quantity) => Item { instrument: numbers[position], quantity })
+  prove every position, number in numbers {
+    quantity_of(items, number) == total_of(totals, position)
+  } by {
+    fields.total_is_kept(totals, position, items, number)
+  }
+
+  Tray(items)
 }
 
 fn Draft.catalog(self) -> Catalog {
   order = @commonest_first()
-  var numbers = List.filled(order.size, Instrument(1))
-  for rank, position in order { numbers[position] = rank + 1 }
-
+  numbers = numbering(order)
   names = @recipes.names
-  by_name = List.filled_by(names.size, at => at).sorted_by(at => names[at].key[..])
-  recipes = by_name.map(at => {
-    items =
-      @contents[at].map((position, quantity) => Item { instrument: numbers[position], quantity })
-    Recipe { name: names[at].text, tray: Tray(items) }
-  })
+  by_name = positions(names.size).sorted_by(at => names[at].key[..])
+  recipes =
+    by_name.map(at => Recipe { name: names[at].text, tray: renumbered(@contents[at], numbers) })
+  prove every rank, position in order { use_count(recipes, rank + 1) == @use_count(position) } by {
+    use_count_is_kept(self, by_name, position, recipes, rank + 1)
+  }
 
   Catalog { instruments: order.map(position => @instruments.names[position]), recipes }
 }

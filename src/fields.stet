@@ -1,7 +1,7 @@
 // The names and quantities that people type, in recipes and on the bench, and their mistakes.
 import csv
 import unicode
-import ./trays { Quantity, max_quantity }
+import ./trays { Item, Quantity, max_quantity, quantity_of }
 
 // A name as it's printed, which can't be mistaken for a blank line or spill onto another.
 pub type Spelling = Text where is_printable(it)
@@ -114,4 +114,24 @@ pub fn tally(edit totals: Map<Size, Quantity>, instrument: Size, quantity: Quant
 
   so_far: Int = totals.get(instrument) else 0
   totals[instrument] = Quantity.of(so_far + quantity) else fail Problem.too_many
+}
+
+// If each total becomes an item, and only `key`'s becomes `instrument`, they have the same
+// quantity.
+pub proof fn total_is_kept(totals: Map<Size, Quantity>, key: Int, items: [Item], instrument: Int) {
+  spec entries = totals.entry_list()
+
+  require items.size == entries.size
+  require every at, item in items {
+    item.quantity == entries[at].value
+      and (item.instrument == instrument) == (entries[at].key == key)
+  }
+
+  claim quantity_of(items, instrument) == total_of(totals, key)
+
+  if entries.find_where(entry => entry.key == key) is some(at) {
+    prove quantity_of(items[..at], instrument) == 0
+    prove quantity_of(items[at + 1..], instrument) == 0
+    prove items == items[..at] + [items[at]] + items[at + 1..]
+  }
 }

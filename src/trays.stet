@@ -40,6 +40,10 @@ pub spec fn produces(bench: Tray, steps: Changes, recipe: Tray) -> Bool {
 
 // The items may be in any order, but no two may have the same instrument.
 pub fn Tray.new(take items: List<Item>) -> Tray {
+  claim every instrument: Int {
+    quantity_of(result.items, instrument) == quantity_of(old items, instrument)
+  }
+
   items.sort_by(item => -item.instrument)
   Tray { items }
 }
