@@ -16,9 +16,9 @@ part proofs/packs
 import crc
 import cursor { Cursor }
 import leb128
-import ./catalogs { Catalog, Recipe }
+import ./catalogs { Catalog, Recipe, use_count }
 import ./fields { Name, Spelling }
-import ./prefix { Key, PieceCount, Place, Posting, RecipeId }
+import ./prefix { Key, PieceCount, Place, Posting, RecipeId, is_indexed }
 import ./tables { Table }
 import ./trays { Instrument, Item, Quantity, Tray }
 
@@ -111,6 +111,33 @@ fn key_order(names: [Name]) -> List<Size> {
 
 pub fn index_of(catalog: Catalog, limit: Size) -> List<List<Posting>> {
   prefix.build_index(catalog.trays(), catalog.instruments.size, limit)
+}
+
+// No item that's indexed is in more recipes than one that its recipe leaves out of the index.
+pub proof fn rarest_are_indexed(
+  catalog: Catalog,
+  limit: Size,
+  id: RecipeId,
+  kept: Item,
+  left_out: Item,
+) {
+  require id < catalog.recipes.size
+  require catalog.recipes[id].tray.items.has(kept), catalog.recipes[id].tray.items.has(left_out)
+  claim if index_of(catalog, limit) returns index
+      and is_indexed(index, id, kept)
+      and not is_indexed(index, id, left_out) {
+    use_count(catalog.recipes, kept.instrument) <= use_count(catalog.recipes, left_out.instrument)
+  }
+
+  items = catalog.recipes[id].tray.items
+  if index_of(catalog, limit) returns index
+      and items.find(kept) is some(i)
+      and items.find(left_out) is some(j) {
+    prefix.indexed_if_in_prefix(index, catalog.trays(), limit, id, i)
+    prefix.indexed_if_in_prefix(index, catalog.trays(), limit, id, j)
+    prove if j <= i { trays.pieces(items[..j]) <= trays.pieces(items[..i]) }
+    prove if i < j { kept.instrument > left_out.instrument }
+  }
 }
 
 spec fn body_bytes(contents: Contents) -> [u8] {

@@ -1,4 +1,4 @@
-import ./piles { Pile, csv_of }
+import ./piles { Limit, Pile, csv_of }
 
 fn sample() -> List<u8> {
   encode(catalogs.parse(csv_of([[1, 2, 2], [1], [3, 4, 5, 1]])), 2)
@@ -47,6 +47,23 @@ test "a pack gives back long names, hundreds of instruments and the largest numb
   }
 
   expect_round_trip(catalogs.parse(text), each(0, 128, Size.largest()))
+}
+
+test "a recipe is indexed under its rarest instruments, and no others" (
+  drawn: List<Pile>,
+  limit: Limit,
+) {
+  recipes = drawn.filter(pile => pile.size > 0)
+  file = encode(catalogs.parse(csv_of(recipes)), limit)
+  pack = open(file)
+  for id, pile in recipes {
+    rarest_first = pile.sorted_by(piece => (recipes.count(other => other.has(piece)), -piece))
+    for piece in Set.of(pile) {
+      number = pack.find_instrument(fields.parse_name("Tool {piece}")) else panic("it was packed")
+      expect pack.postings(number).count(posting => posting.recipe == id)
+        == Int(rarest_first.first_items(limit + 1).has(piece))
+    }
+  }
 }
 
 test "a pack that's cut short, or has any bit flipped, is refused" {

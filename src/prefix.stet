@@ -68,6 +68,10 @@ pub spec fn has_only_prefixes(index: [List<Posting>], recipes: [Tray], limit: In
   }
 }
 
+pub spec fn is_indexed(index: [List<Posting>], id: Int, item: Item) -> Bool {
+  index.get(item.instrument) is some(postings) and any posting in postings { posting.recipe == id }
+}
+
 pub spec fn has_all_close(ids: [RecipeId], bench: Tray, recipes: [Tray], limit: Int) -> Bool {
   every id, recipe in recipes {
     if distance(bench.items, recipe.items) <= limit {

@@ -90,3 +90,18 @@ pub proof fn none_is_missed(
     prove is_posted(index, id, recipe.items, j)
   }
 }
+
+pub proof fn indexed_if_in_prefix(
+  index: [List<Posting>],
+  recipes: [Tray],
+  limit: Int,
+  id: Size,
+  at: Size,
+) {
+  require covers(index, recipes, limit), has_only_prefixes(index, recipes, limit)
+  require id < recipes.size, at < recipes[id].items.size
+  claim is_indexed(index, id, recipes[id].items[at]) == is_in_prefix(recipes[id].items, at, limit)
+
+  items = recipes[id].items
+  prove every other in 0..=items.size { other == at or key_at(items, other) != key_at(items, at) }
+}
