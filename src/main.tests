@@ -2,6 +2,8 @@
 import server/scenarios {
   CommandResult, check_all_or_nothing, check_concurrent, read_file_bytes, run_command, write_file,
 }
+import ./piles { Limit }
+import ./wards { Ward }
 
 const demo_recipes: [u8] = embed "../demo/recipes.csv"
 const demo_bench: [u8] = embed "../demo/bench.txt"
@@ -106,6 +108,28 @@ test "recipes with the same contents tie as exact matches" with scenarios {
     expect run_command("find trays", input: "Saw\nSaw").stdout
       .contains("\n\nTIE: 2 recipes match exactly\n  A\n  B\n\n")
     expect run_command("find trays", input: "Saw").stdout.contains("\n\nExact match\n  C\n\n")
+  })
+}
+
+test "pack and find agree with the model, whichever of them sets the limit" (
+  ward: Ward,
+  packed_for: Limit,
+  asked_for: Limit?,
+) with scenarios {
+  limit = (asked_for else packed_for) * ward.scale.factor
+  option = if asked_for is none { "" } else { " -d {limit}" }
+  close = ward.close_kits(limit).size
+  with_tool(() => {
+    write_file("ward.csv", ward.csv())
+    expect run_command("pack ward.csv -o trays -d {packed_for * ward.scale.factor}").exit_code == 0
+    found = run_command("find trays{option}", input: ward.bench())
+    checked = found.stdout.cut_text("Checked ").1?.words().first()?.to_int()
+      else panic("no count was printed")
+    expect close <= checked <= ward.kits().size
+    expect found == CommandResult {
+      exit_code: if close == 0 { 1 } else { 0 },
+      stdout: ward.report(limit, checked),
+    }
   })
 }
 

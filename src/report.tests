@@ -1,5 +1,6 @@
 import ./catalogs
 import ./piles { Limit, Piece, Pile, bench_of, csv_of, plain_differences }
+import ./wards { Ward }
 
 // A recipe as the report shows it, with what the bench holds after its changes are followed.
 data Followed { heading: Text, recipe: Int, pile: Pile }
@@ -46,4 +47,16 @@ test "the printed changes make each close recipe, and ties are marked" (
     equally_close = distances.count(distance => distance == plain_differences(bench, found.pile))
     expect found.heading.starts_with("TIE") == (equally_close > 1)
   }
+}
+
+test "the whole report is the model's, however names and quantities are typed" (
+  ward: Ward,
+  allowed: Limit,
+) {
+  limit = allowed * ward.scale.factor
+  file = packs.encode(catalogs.parse(ward.csv()), limit)
+  pack = packs.open(file)
+  bench = benches.parse(pack, ward.bench())
+  findings = search.find(pack, bench.tray, limit)
+  expect write(pack, bench, limit, findings) == ward.report(limit, findings.checked)
 }

@@ -76,6 +76,13 @@ def follow(report, bench):
     return shown
 
 
+def heading_for(tied, distance):
+    gap = f"{distance:,} difference{'' if distance == 1 else 's'}"
+    if tied == 1:
+        return gap if distance else "Exact match"
+    return f"TIE: {tied:,} recipes " + (f"with {gap} each" if distance else "match exactly")
+
+
 def check_search(recipes, bench, limit):
     """Returns how many recipes the program checked, and how many milliseconds it took."""
     distances = {name: differences(bench, recipe) for name, recipe in recipes.items()}
@@ -88,7 +95,7 @@ def check_search(recipes, bench, limit):
     assert [name for name, _, _ in shown] == [name for _, name in close], report
     for name, heading, tray in shown:
         assert +tray == recipes[name], report
-        assert heading.startswith("TIE") == (equally_close[distances[name]] > 1), report
+        assert heading == heading_for(equally_close[distances[name]], distances[name]), report
     return int(re.search(r"Checked ([\d,]+)", report)[1].replace(",", "")), elapsed
 
 
