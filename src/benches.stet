@@ -1,9 +1,8 @@
 // Reads what the technician has on the bench: a line such as "Probe" or "2 x Kelly clamp" for each
 // instrument.
-import unicode
-import ./fields { BadLine, Name, Problem }
-import ./packs { Pack }
-import ./trays { Instrument, Item, Quantity, Tray }
+import ./fields { BadLine, Name, Problem, Register, total_of }
+import ./packs { Pack, Unreadable }
+import ./trays { Instrument, Item, Quantity, Tray, quantity_of }
 
 const digits = ascii_set("0123456789")
 
@@ -13,8 +12,17 @@ pub data Bench { tray: Tray, unknown: List<Name> }
 
 data Line { quantity: Quantity, name: Name }
 
+spec fn starts_with_digit(text: Str) -> Bool { text.size > 0 and '0' <= text[0] <= '9' }
+
 // Splits "2 x Probe" or "2x Probe" into "2" and "Probe".
 fn split_quantity(text: Str) -> (Str, Str)? {
+  claim if not starts_with_digit(text) { result is none }
+  claim every quantity: Quantity, name: Text {
+    if text == "{quantity} x {name}" {
+      result is some((number, rest)) and number == "{quantity}" and rest == name
+    }
+  }
+
   end = text.skip(0, digits)
   (times, rest) = text[end..].trim_start().cut(' ')
   if end == 0 or times is not "x" | "X" | "×" { return none }
@@ -22,6 +30,25 @@ fn split_quantity(text: Str) -> (Str, Str)? {
 }
 
 fn parse_line(pack: Pack, typed: Str) -> Line {
+  claim every names: List<Name> {
+    if pack.has_instruments(names) { never fails Unreadable }
+  }
+
+  // A name by itself is one piece.
+  claim if fields.parse_name(typed) returns tidy and not starts_with_digit(tidy.text) {
+    succeeds and result == Line { quantity: 1, name: tidy }
+  }
+
+  // "2 x Probe" is two pieces, unless it's the whole name of one of the pack's instruments.
+  claim every count: Quantity, after_x: Text {
+    if fields.parse_name(typed) returns tidy
+        and tidy.text == "{count} x {after_x}"
+        and pack.find_instrument(tidy) returns none
+        and fields.parse_name(after_x) returns counted {
+      succeeds and result == Line { quantity: count, name: counted }
+    }
+  }
+
   whole = fields.parse_name(typed)
   single = Line { quantity: 1, name: whole }
   (quantity, rest) = split_quantity(whole.text) else return single
@@ -36,22 +63,108 @@ fn parse_line(pack: Pack, typed: Str) -> Line {
   single
 }
 
-pub fn parse(pack: Pack, input: [u8]) -> Bench {
-  var totals = Map<Size, Quantity>(), unknown = fields.Register()
-  for at, typed in fields.decode_text(input).lines() {
-    if unicode.trim(typed).is_empty() { continue }
+spec fn filled(lines: [Str]) -> [Str] { lines.filter(line => not line.is_blank()) }
+
+// Whether this is the pack's number for the name, or else the one that it has in `unknown`.
+spec fn is_number_for(instrument: Int, name: Name, pack: Pack, unknown: [Name]) -> Bool {
+  pack.find_instrument(name) returns found and match found {
+    some(known) => instrument == known
+    none =>
+      unknown.get(instrument - pack.instrument_count() - 1) is some(other) and other.key == name.key
+  }
+}
+
+spec fn is_item_for(item: Item, typed: Str, pack: Pack, unknown: [Name]) -> Bool {
+  parse_line(pack, typed) returns line
+    and item.quantity == line.quantity
+    and is_number_for(item.instrument, line.name, pack, unknown)
+}
+
+spec fn are_items_for(items: [Item], lines: [Str], pack: Pack, unknown: [Name]) -> Bool {
+  items.size == lines.size
+    and every at, item in items { is_item_for(item, lines[at], pack, unknown) }
+}
+
+// Whether the bench has the pieces on all of these lines, and no others.
+pub spec fn Bench.is_total_of(self, lines: [Str], pack: Pack) -> Bool {
+  any items: List<Item> {
+    are_items_for(items, lines, pack, @unknown) and every instrument: Size {
+      quantity_of(@tray.items, instrument) == quantity_of(items, instrument)
+    }
+  }
+}
+
+fn parse_item(pack: Pack, typed: Str, edit unknown: Register) -> Item {
+  claim every names: List<Name> {
+    if pack.has_instruments(names) { never fails Unreadable }
+  }
+
+  claim (old unknown.names).is_prefix_of(unknown.names)
+  claim if succeeds { is_item_for(result, typed, pack, unknown.names) }
+  claim if succeeds {
+    result.instrument <= pack.instrument_count() + unknown.names.size
+  }
+
+  line = parse_line(pack, typed)
+  instrument =
+    pack.find_instrument(line.name) else (pack.instrument_count() + 1 + unknown.add(line.name))
+  Item { instrument, quantity: line.quantity }
+}
+
+fn parse_lines(pack: Pack, lines: [Str]) -> Bench {
+  claim every names: List<Name> {
+    if pack.has_instruments(names) { never fails Unreadable }
+  }
+
+  claim if succeeds { result.is_total_of(filled(lines), pack) }
+  claim if succeeds {
+    every item in result.tray.items {
+      item.instrument <= pack.instrument_count() + result.unknown.size
+    }
+  }
+
+  var totals = Map<Size, Quantity>(), unknown = Register()
+  spec var seen = List<Item>()
+  for at, typed in lines {
+    invariant are_items_for(seen, filled(lines[..at]), pack, unknown.names)
+    invariant every instrument: Size {
+      total_of(totals, instrument) == quantity_of(seen, instrument)
+    }
+
+    invariant every instrument, _ in totals {
+      instrument <= pack.instrument_count() + unknown.names.size
+    }
+
+    if typed.is_blank() { continue }
     {
-      line = parse_line(pack, typed)
-      instrument = pack.find_instrument(line.name)
-        else (pack.instrument_count() + 1 + unknown.position_of(line.name.text))
-      fields.tally(edit totals, instrument, line.quantity)
+      item = parse_item(pack, typed, edit unknown)
+      fields.tally(edit totals, item.instrument, item.quantity)
+      spec seen = seen + [item]
     } catch Problem(problem) {
       fail BadLine { line: at + 1, problem }
     }
   }
 
   items = totals.map((instrument, quantity) => Item { instrument, quantity })
+  prove every instrument: Size {
+    quantity_of(items, instrument) == total_of(totals, instrument)
+  } by {
+    fields.total_is_kept(totals, instrument, items, instrument)
+  }
+
   Bench { tray: Tray(items), unknown: unknown.names }
+}
+
+pub fn parse(pack: Pack, input: [u8]) -> Bench {
+  claim every names: List<Name> {
+    if pack.has_instruments(names) { never fails Unreadable }
+  }
+
+  claim if succeeds {
+    result.is_total_of(filled(fields.decode_text(input).lines()), pack)
+  }
+
+  parse_lines(pack, fields.decode_text(input).lines())
 }
 
 // Returns the name that was typed for an instrument, if it's in no recipe.

@@ -24,6 +24,10 @@ test "repeated lines and quantities add up" {
     == [(10, "Kelly clamp")]
 }
 
+test "a line of zero-width spaces isn't a piece" {
+  expect understood("Kelly clamp\n\u{200b}\n\u{feff}\n") == [(1, "Kelly clamp")]
+}
+
 test "instruments that are in no recipe are kept, as the rarest" {
   expect understood("Spork\nKelly clamp\n2 x spork\n4x4 gauze")
     == [(1, "4x4 gauze?"), (3, "Spork?"), (1, "Kelly clamp")]

@@ -77,6 +77,16 @@ pub spec fn spells(typed: Str, name: Name) -> Bool {
 
 pub fn Register.new() -> Register { Register {} }
 
+// Returns the name's position, which is a new one only if its key is new.
+pub fn Register.add(edit self, name: Name) -> Size {
+  claim result < @names.size and @names[result].key == name.key
+  claim @names == if result == old @names.size { old @names + [name] } else { old @names }
+
+  position = @by_key.get_or_insert(name.key, @names.size)
+  if position == @names.size { @names.push(name) }
+  position
+}
+
 pub fn Register.position_of(edit self, typed: Str) -> Size {
   claim succeeds == (parse_name(typed) succeeds)
   claim if succeeds { result < @names.size and spells(typed, @names[result]) }
@@ -87,14 +97,16 @@ pub fn Register.position_of(edit self, typed: Str) -> Size {
   }
 
   if @by_spelling.get(typed) is some(known) { return known }
-  name = parse_name(typed)
-  position = @by_key.get_or_insert(name.key, @names.size)
-  if position == @names.size { @names.push(name) }
+  position = @add(parse_name(typed))
   @by_spelling[typed] = position
   position
 }
 
 pub fn parse_quantity(typed: Str) -> Quantity {
+  claim every quantity: Quantity {
+    if typed == "{quantity}" { succeeds and result == quantity }
+  }
+
   number = typed.trim().parse_digits(10) else fail Problem.bad_quantity
   Quantity.of(number) else fail Problem.bad_quantity
 }

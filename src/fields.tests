@@ -6,7 +6,7 @@ test "a name's case, spacing and way of writing accents don't matter" {
 }
 
 test "blank and unprintable names are refused" {
-  expect parse_name(" \t") fails :blank_name
+  expect parse_name(each(" \t", "\u{200b}")) fails :blank_name
   expect parse_name("Clamp\u{1b}[2J") fails :control_character
 }
 

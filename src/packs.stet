@@ -304,6 +304,7 @@ pub spec fn is_number_of(found: Instrument?, name: Name, instruments: [Name]) ->
 pub fn Pack.find_instrument(self, name: Name) -> Instrument? fails Unreadable {
   claim never panics
   claim terminates
+  claim if succeeds and result is some(found) { found <= @instrument_count() }
   claim every names: List<Name>, order: List<Size> {
     if @lists_keys(names, order) { succeeds and is_number_of(result, name, names) }
   }
