@@ -1,10 +1,99 @@
 // Words the result of a search for the technician.
+part proofs/report
+
 import ./benches { Bench }
+import ./catalogs { Catalog }
+import ./fields { Name }
 import ./packs { Pack }
-import ./search { Findings, Rank }
+import ./search { Findings, Match, Rank }
 import ./trays { Item }
 
+// From packing to printing: whatever bench is accepted, the report lists the right answer for it.
+pub proof fn lists_the_answer(catalog: Catalog, packed_for: Size, typed: [u8], limit: Size) {
+  claim if packs.encode(catalog, packed_for) returns file
+      and benches.parse(packs.open(file), typed) returns bench {
+    pack = packs.open(file)
+    findings = search.find(pack, bench.tray, limit)
+    search.is_answer(findings.ranks, catalog, bench.tray, limit)
+      and write(pack, bench, limit, findings)
+        == opening(pack, bench)
+          + listing(findings.ranks, catalog.instruments + bench.unknown)
+          + summary(pack, limit, findings)
+  }
+
+  if packs.encode(catalog, packed_for) returns file
+      and benches.parse(packs.open(file), typed) returns bench {
+    search.packed_recipes_are_found(catalog, packed_for, bench.tray, limit)
+    answer_is_named(search.find(packs.open(file), bench.tray, limit).ranks, catalog, bench, limit)
+  }
+}
+
+// The text for some ranks. `names` has every instrument's, in order of number.
+spec fn listing(ranks: [Rank], names: [Name]) -> [u8] {
+  ranks.flat_map(rank => rank_text(rank, names))
+}
+
+spec fn rank_text(rank: Rank, names: [Name]) -> [u8] {
+  "\n".bytes
+    + heading_text(rank.matches.size, rank.differences)
+    + "\n"
+    + rank.matches.flat_map(found => match_text(found, names))
+}
+
+spec fn heading_text(tied: Int, differences: Int) -> [u8] {
+  gap = decimal_with_commas(differences)
+    + if differences == 1 { " difference" } else { " differences" }
+  if tied == 1 {
+    return if differences == 0 { "Exact match".bytes } else { gap }
+  }
+
+  tie = "TIE: ".bytes + decimal_with_commas(tied)
+  if differences == 0 {
+    tie + " recipes match exactly"
+  } else {
+    tie + " recipes with " + gap + " each"
+  }
+}
+
+spec fn match_text(found: Match, names: [Name]) -> [u8] {
+  "  {found.name}\n".bytes
+    + changes_text("remove", found.changes.remove, names)
+    + changes_text("add   ", found.changes.add, names)
+}
+
+spec fn changes_text(action: Str, items: [Item], names: [Name]) -> [u8] {
+  items.flat_map(item => match names.get(item.instrument - 1) {
+    some(name) => "    {action} {item.quantity} x {name.text}\n".bytes
+    none => []
+  })
+}
+
+// Whether every instrument to add or remove is among the first `count`.
+spec fn is_named(rank: Rank, count: Int) -> Bool {
+  every found in rank.matches {
+    trays.is_within(found.changes.remove, count) and trays.is_within(found.changes.add, count)
+  }
+}
+
 pub fn write(pack: Pack, bench: Bench, limit: Size, findings: Findings) -> Text {
+  claim every names: List<Name> {
+    if pack.has_instruments(names)
+        and every rank in findings.ranks { is_named(rank, names.size + bench.unknown.size) } {
+      succeeds
+        and result
+          == opening(pack, bench)
+            + listing(findings.ranks, names + bench.unknown)
+            + summary(pack, limit, findings)
+    }
+  }
+
+  var out = opening(pack, bench)
+  for rank in findings.ranks { put_rank(edit out, pack, bench, rank) }
+
+  out + summary(pack, limit, findings)
+}
+
+fn opening(pack: Pack, bench: Bench) -> Text {
   pieces = bench.tray.piece_count().with_noun("piece")
   var out = "On the bench: {pieces}\n"
   for item in reverse bench.tray.items {
@@ -13,19 +102,38 @@ pub fn write(pack: Pack, bench: Bench, limit: Size, findings: Findings) -> Text 
     }
   }
 
-  for rank in findings.ranks {
-    out.add("\n{heading(rank)}\n")
-    for found in rank.matches {
-      out.add("  {found.name}\n")
-      for item in found.changes.remove { out.add("    remove {describe(pack, bench, item)}\n") }
-      for item in found.changes.add { out.add("    add    {describe(pack, bench, item)}\n") }
+  out
+}
+
+fn put_rank(edit out: Text, pack: Pack, bench: Bench, rank: Rank) {
+  claim every names: List<Name> {
+    if pack.has_instruments(names) and is_named(rank, names.size + bench.unknown.size) {
+      succeeds and out == old out + rank_text(rank, names + bench.unknown)
     }
   }
 
-  out + "\n{summary(pack, limit, findings)}\n"
+  out.add("\n{heading(rank)}\n")
+  spec headed = out
+  for done, found in rank.matches {
+    invariant every names: List<Name> {
+      if pack.has_instruments(names) and is_named(rank, names.size + bench.unknown.size) {
+        out
+          == headed + rank.matches[..done].flat_map(each => match_text(each, names + bench.unknown))
+      }
+    }
+
+    out.add("  {found.name}\n")
+    put_changes(edit out, pack, bench, "remove", found.changes.remove)
+    put_changes(edit out, pack, bench, "add   ", found.changes.add)
+  }
 }
 
 fn heading(rank: Rank) -> Text {
+  claim result == heading_text(rank.matches.size, rank.differences)
+
+  // Nobody is led to think that one recipe is the closest when others are as close.
+  claim result.starts_with("TIE") == (rank.matches.size != 1)
+
   count = rank.matches.size.with_commas()
   differences = rank.differences.with_noun("difference")
   match (rank.matches.size, rank.differences) {
@@ -36,9 +144,17 @@ fn heading(rank: Rank) -> Text {
   }
 }
 
-fn describe(pack: Pack, bench: Bench, item: Item) -> Text {
-  name = bench.unknown_name(pack, item.instrument) else pack.instrument_name(item.instrument)
-  "{item.quantity} x {name}"
+fn put_changes(edit out: Text, pack: Pack, bench: Bench, action: Str, items: [Item]) {
+  claim every names: List<Name> {
+    if pack.has_instruments(names) and trays.is_within(items, names.size + bench.unknown.size) {
+      succeeds and out == old out + changes_text(action, items, names + bench.unknown)
+    }
+  }
+
+  for item in items {
+    name = bench.unknown_name(pack, item.instrument) else pack.instrument_name(item.instrument)
+    out.add("    {action} {item.quantity} x {name}\n")
+  }
 }
 
 fn summary(pack: Pack, limit: Size, findings: Findings) -> Text {
@@ -46,5 +162,6 @@ fn summary(pack: Pack, limit: Size, findings: Findings) -> Text {
   close = findings.ranks.sum(rank => rank.matches.size)
   found = if close == 0 { "none" } else { close.with_commas() }
   allowed = limit.with_noun("difference")
-  "Checked {findings.checked.with_commas()} of {recipes}, and found {found} within {allowed}."
+  checked = findings.checked.with_commas()
+  "\nChecked {checked} of {recipes}, and found {found} within {allowed}.\n"
 }

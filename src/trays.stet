@@ -22,6 +22,10 @@ pub spec fn quantity_of(items: [Item], instrument: Int) -> Int {
   items.sum(item => if item.instrument == instrument { item.quantity } else { 0 })
 }
 
+pub spec fn is_within(items: [Item], instrument_count: Int) -> Bool {
+  every item in items { item.instrument <= instrument_count }
+}
+
 // How many of a's pieces have no partner in b.
 pub spec fn surplus(a: [Item], b: [Item]) -> Int {
   a.sum(item => max(item.quantity - quantity_of(b, item.instrument), 0))
