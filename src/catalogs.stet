@@ -14,6 +14,8 @@ pub type Catalog {
   where every recipe in recipes {
     every item in recipe.tray.items { item.instrument <= instruments.size }
   }
+  // No name has two numbers, or a bench and a recipe could disagree about the same instrument.
+  claim @instruments.all_distinct(name => name.key)
   // An instrument with a higher number is never in more recipes.
   claim every rarer in 1..=@instruments.size {
     every commoner in 1..rarer { use_count(@recipes, rarer) <= use_count(@recipes, commoner) }
@@ -130,6 +132,7 @@ fn Draft.catalog(self) -> Catalog {
     use_count_is_kept(self, by_name, position, recipes, rank + 1)
   }
 
+  proof ordering_has_each_once(order)
   Catalog { instruments: order.map(position => @instruments.names[position]), recipes }
 }
 

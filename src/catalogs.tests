@@ -50,6 +50,7 @@ test "a mistake is reported by its line" {
     problem: :bad_csv(:wrong_cell_count),
   }
 
+  expect parse("{header}A,\"Saw,1\n") fails BadLine { line: 2, problem: :bad_csv(_) }
   expect parse("{header}\n,Saw,1\n") fails BadLine { line: 3, problem: :blank_name }
   expect parse("{header}A,Saw,0\n") fails BadLine { line: 2, problem: :bad_quantity }
   expect parse("{header}A,Saw,4294967295\nA,Saw,1") fails BadLine { line: 3, problem: :too_many }
