@@ -79,7 +79,7 @@ pub fn write(edit out: List<u8>, rows: [List<u8>]) {
   for done, row in rows {
     invariant end == joined(rows[..done]).size and offsets == offsets_of(rows[..done], width)
 
-    prove body == joined(rows[..done]) + row + joined(rows[done + 1..])
+    proof joined_splits(rows, done + 1)  // So `end` never passes the end of the body.
     end += row.size
     put_offset(edit offsets, end, width)
   }

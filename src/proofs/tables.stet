@@ -1,5 +1,10 @@
 part of tables
 
+proof fn joined_splits(rows: [List<u8>], at: Int) {
+  require 0 <= at <= rows.size
+  claim joined(rows) == joined(rows[..at]) + joined(rows[at..])
+}
+
 proof fn offset_is_in_place(rows: [List<u8>], width: Int, at: Int) {
   require width >= 0, 0 <= at <= rows.size
   decreases rows.size
@@ -20,7 +25,7 @@ proof fn offset_reads_back(stored: Table, rows: [List<u8>], at: Size) {
   claim stored.offset(at) is some(offset) and offset == joined(rows[..at]).size
 
   offset_is_in_place(rows, stored.width, at)
-  prove joined(rows) == joined(rows[..at]) + joined(rows[at..])
+  joined_splits(rows, at)
 }
 
 proof fn rows_read_back(stored: Table, rows: [List<u8>]) {
@@ -33,7 +38,7 @@ proof fn rows_read_back(stored: Table, rows: [List<u8>]) {
       offset_reads_back(stored, rows, at)
       offset_reads_back(stored, rows, at + 1)
       prove joined(rows[..at + 1]) == joined(rows[..at]) + row
-      prove joined(rows) == joined(rows[..at + 1]) + joined(rows[at + 1..])
+      joined_splits(rows, at + 1)
     }
   }
 }
