@@ -11,6 +11,11 @@ test "rarity goes by how many recipes use an instrument, and not by its quantity
   ]
 }
 
+test "equally rare instruments go by name, whatever their case and the order of the rows" {
+  catalog = parse("{header}A,Saw,1\nA,probe,1\nA,Clamp,1\n")
+  expect catalog.instruments.map(name => name.text) == ["Clamp", "probe", "Saw"]
+}
+
 test "rows for the same recipe and instrument add up, wherever they are" {
   catalog = parse("{header}Minor,Clamp,1\nOther,Clamp,1\n MINOR ,clamp,2\n")
   expect catalog.recipes[0] == Recipe { name: "Minor", tray: tray_of([1, 1, 1]) }
