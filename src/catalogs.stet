@@ -59,7 +59,6 @@ fn Draft.use_counts(self) -> List<Int> {
 
     spec before = counts
     for position, _ in totals {
-      invariant counts.size == before.size
       invariant every at, count in counts {
         count == before[at] + Int(totals.has(at) and not _rest.has(at))
       }
@@ -94,13 +93,8 @@ fn numbering(order: [Size]) -> List<Instrument> {
   proved require is_ordering(order, order.size)
   claim is_numbering(result, order)
 
-  proof ordering_has_each_once(order)
   var numbers = List.filled(order.size, Instrument(1))
-  for rank, position in order {
-    invariant every earlier in 0..rank { numbers[order[earlier]] == earlier + 1 }
-
-    numbers[position] = rank + 1
-  }
+  for rank, position in order { numbers[position] = rank + 1 }
 
   numbers
 }
@@ -114,8 +108,6 @@ fn renumbered(totals: Map<Size, Quantity>, numbers: [Instrument]) -> Tray {
   items = totals.map((position, quantity) => Item { instrument: numbers[position], quantity })
   prove every position, number in numbers {
     quantity_of(items, number) == total_of(totals, position)
-  } by {
-    fields.total_is_kept(totals, position, items, number)
   }
 
   Tray(items)

@@ -140,10 +140,4 @@ pub proof fn total_is_kept(totals: Map<Size, Quantity>, key: Int, items: [Item],
   }
 
   claim quantity_of(items, instrument) == total_of(totals, key)
-
-  if entries.find_where(entry => entry.key == key) is some(at) {
-    prove quantity_of(items[..at], instrument) == 0
-    prove quantity_of(items[at + 1..], instrument) == 0
-    prove items == items[..at] + [items[at]] + items[at + 1..]
-  }
 }

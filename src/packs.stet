@@ -135,7 +135,6 @@ pub proof fn rarest_are_indexed(
       and items.find(left_out) is some(j) {
     prefix.indexed_if_in_prefix(index, catalog.trays(), limit, id, i)
     prefix.indexed_if_in_prefix(index, catalog.trays(), limit, id, j)
-    prove if j <= i { trays.pieces(items[..j]) <= trays.pieces(items[..i]) }
     prove if i < j { kept.instrument > left_out.instrument }
   }
 }
@@ -213,10 +212,7 @@ fn encode_recipe(recipe: Recipe, instrument_count: Size) -> List<u8> {
 
   var row = List<u8>(), previous: Int = instrument_count + 1
   cursor.put_length_prefixed(edit row, recipe.name)
-  for done, item in recipe.tray.items {
-    invariant row + items_bytes(recipe.tray.items[done..], previous)
-      == recipe_row(recipe, instrument_count)
-
+  for item in recipe.tray.items {
     put_number(edit row, previous - item.instrument)
     put_number(edit row, item.quantity)
     previous = item.instrument

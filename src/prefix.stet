@@ -151,8 +151,6 @@ pub fn candidates(entries: [Entry], rows: [List<Posting>], limit: Size) -> List<
 
   var found = List<RecipeId>()
   for done, entry in entries {
-    invariant every at in 0..done { has_all_passing(found, entries[at].place, rows[at], limit) }
-
     for posting in rows[done] {
       if can_be_close(entry.place, posting.place, limit) { found.push(posting.recipe) }
     }

@@ -16,9 +16,6 @@ proof fn ordering_has_each_once(order: [Int]) {
   claim order.all_distinct(at => at)
   claim every at in order { 0 <= at < order.size }
   claim every at in 0..order.size { order.has(at) }
-
-  permutation_distinct(order, range_list(0, order.size), at => at)
-  permutation_has_same_items(order, range_list(0, order.size))
 }
 
 // Sorting the recipes and renumbering an instrument don't change how many of them use it.

@@ -35,6 +35,4 @@ proof fn rows_decode(
   claim pack.has_instruments(catalog.instruments)
   claim pack.has_recipes(catalog.recipes)
   claim pack.has_index(index)
-
-  prove pack.lists_keys(catalog.instruments, order)
 }

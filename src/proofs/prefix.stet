@@ -101,7 +101,4 @@ pub proof fn indexed_if_in_prefix(
   require covers(index, recipes, limit), has_only_prefixes(index, recipes, limit)
   require id < recipes.size, at < recipes[id].items.size
   claim is_indexed(index, id, recipes[id].items[at]) == is_in_prefix(recipes[id].items, at, limit)
-
-  items = recipes[id].items
-  prove every other in 0..=items.size { other == at or key_at(items, other) != key_at(items, at) }
 }

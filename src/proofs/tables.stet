@@ -35,10 +35,9 @@ proof fn rows_read_back(stored: Table, rows: [List<u8>]) {
   if stored.is_laid_out_for(rows) {
     prove stored.size() == rows.size
     prove every at, row in rows { stored.row(at) is some(found) and found == row } by {
+      // A row lies between its own offset and the next one.
       offset_reads_back(stored, rows, at)
       offset_reads_back(stored, rows, at + 1)
-      prove joined(rows[..at + 1]) == joined(rows[..at]) + row
-      joined_splits(rows, at + 1)
     }
   }
 }

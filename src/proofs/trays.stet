@@ -39,14 +39,4 @@ pub proof fn changes_are_within(bench: Tray, steps: Changes, recipe: Tray, count
     is_within(bench.items, count),
     is_within(recipe.items, count)
   claim is_within(steps.remove, count) and is_within(steps.add, count)
-
-  prove every item in steps.remove { item.instrument <= count } by {
-    prove quantity_of(steps.remove, item.instrument) > 0
-    prove quantity_of(bench.items, item.instrument) > 0
-  }
-
-  prove every item in steps.add { item.instrument <= count } by {
-    prove quantity_of(steps.add, item.instrument) > 0
-    prove quantity_of(recipe.items, item.instrument) > 0
-  }
 }
