@@ -12,14 +12,17 @@
 3. Following the printed changes produces the recipe exactly.
 4. Equally close recipes are shown as a tie, and a closer recipe always comes first.
 5. The index holds only each recipe's rarest few items.
-6. A damaged pack is refused, and isn't used to name a tray.
+6. A damaged pack is refused, and isn't used to name a tray. An undamaged one is never refused.
 
 ## Other rules
 - Names of recipes and instruments match whatever their case and extra spaces. The first spelling in
   the CSV file is the one that's printed. A blank name, or one with a control character, is refused.
+- A tab or a line break in a name counts as a space. A name or a line of only zero-width spaces is
+  blank.
 - Repeated rows of a recipe add up, and so do repeated lines on the bench.
 - One instrument's quantity in one tray is from 1 to 4,294,967,295. Anything else is refused.
 - The CSV file's columns may be in any order and case. Other columns and blank rows are ignored.
+  A repeat of one of the three columns is refused, and so is a row with too many or too few cells.
 - An instrument is rarer if fewer recipes use it, whatever their quantities.
 - An instrument on the bench that's in no recipe counts as a piece to remove, and is pointed out in
   case it's misspelled. Names are never guessed.
