@@ -111,6 +111,26 @@ test "recipes with the same contents tie as exact matches" with scenarios {
   })
 }
 
+test "a zero-width space doesn't split a recipe in two, or hide an instrument" with scenarios {
+  expected = """
+    On the bench: 4 pieces
+
+    1 difference
+      Minor
+        add    1 x Saw
+
+    Checked 1 of 1 recipe, and found 1 within 6 differences.
+
+    """
+  with_tool(() => {
+    write_file("pasted.csv", "recipe,instrument,quantity\nMinor,Clamp,4\nMinor\u{200b},Saw,1\n")
+    expect run_command("pack pasted.csv -o trays").exit_code == 0
+    for bench in ["4 x Clamp", "4 x Clamp\u{200b}", "Clamp\n\u{feff}3 x Clamp"] {
+      expect run_command("find trays", input: bench) == CommandResult { stdout: expected }
+    }
+  })
+}
+
 test "pack and find agree with the model, whichever of them sets the limit" (
   ward: Ward,
   packed_for: Limit,
