@@ -10,6 +10,20 @@ test "blank and unprintable names are refused" {
   expect parse_name("Clamp\u{1b}[2J") fails :control_character
 }
 
+test "no invisible character makes a new name, or a name by itself" {
+  for code in 0..=0x10_ffff {
+    c = Char.of(u32(code)) else continue
+    if not unicode.is_default_ignorable(c) { continue }
+    typed = "{c} Kel{c}ly {c} clamp{c}"
+    if c.is_unsafe_to_print() {
+      expect parse_name(typed) fails :control_character
+    } else {
+      expect parse_name(typed) == Name { text: typed, key: "kelly clamp" }
+      expect parse_name("{c}") fails :blank_name
+    }
+  }
+}
+
 test "a quantity is a positive whole number" {
   expect parse_quantity(" 12 ") == 12
   expect parse_quantity("4294967295") == max_quantity

@@ -60,3 +60,48 @@ test "the whole report is the model's, however names and quantities are typed" (
   findings = search.find(pack, bench.tray, limit)
   expect write(pack, bench, limit, findings) == ward.report(limit, findings.checked)
 }
+
+table Invisible    | text: Str {
+  zero_width_space | "\u{200b}"
+  non_joiner       | "\u{200c}"
+  joiner           | "\u{200d}"
+  word_joiner      | "\u{2060}"
+  byte_order_mark  | "\u{feff}"
+  soft_hyphen      | "\u{ad}"
+  grapheme_joiner  | "\u{34f}"
+  variation        | "\u{fe0f}"
+  tag              | "\u{e0041}"
+}
+
+// What goes before each character of a text, over and over.
+type Pattern = List<Invisible?> where it.size > 0
+
+fn sprinkled(text: Str, pattern: Pattern, is_wanted_before: fn(Char) -> Bool) -> Text {
+  var out = ""
+  for at, c in text.char_list() {
+    if is_wanted_before(c) and pattern[at % pattern.size] is some(unseen) { out.add(unseen.text) }
+    out.push_char(c)
+  }
+
+  out
+}
+
+test "invisible characters in names, or anywhere on the bench, don't change how a report looks" (
+  ward: Ward,
+  allowed: Limit,
+  in_names: Pattern,
+  on_bench: Pattern,
+) {
+  limit = allowed * ward.scale.factor
+  csv = ward.csv()
+  (header, some(rows)) = csv.cut('\n') else panic("it has rows")
+  pasted = sprinkled(rows, in_names, c => c is not '"' | ',' | '\n' | '0'..='9')
+  file = packs.encode(catalogs.parse("{header}\n{pasted}"), limit)
+  pack = packs.open(file)
+  bench = benches.parse(pack, sprinkled(ward.bench(), on_bench, _ => true))
+  findings = search.find(pack, bench.tray, limit)
+
+  var seen = write(pack, bench, limit, findings)
+  for unseen in Invisible.all { seen = seen.replace(unseen.text, "") }
+  expect seen == ward.report(limit, findings.checked)
+}
