@@ -15,10 +15,12 @@
 6. A damaged pack is refused, and isn't used to name a tray. An undamaged one is never refused.
 
 ## Other rules
-- Names of recipes and instruments match whatever their case and extra spaces. The first spelling in
-  the CSV file is the one that's printed. A blank name, or one with a control character, is refused.
-- A tab or a line break in a name counts as a space. A name or a line of only zero-width spaces is
-  blank.
+- Names of recipes and instruments match whatever their case, extra spaces and invisible characters,
+  such as zero-width spaces and soft hyphens. The first spelling in the CSV file is the one that's
+  printed. A name with nothing visible, or with a control character or a direction mark, is refused.
+- A tab or a line break in a name counts as a space.
+- Invisible characters are ignored anywhere on the bench, even in a quantity.
+- A pack in an older format is refused, with a message that says to make it again.
 - Repeated rows of a recipe add up, and so do repeated lines on the bench.
 - One instrument's quantity in one tray is from 1 to 4,294,967,295. Anything else is refused.
 - The CSV file's columns may be in any order and case. Other columns and blank rows are ignored.

@@ -161,10 +161,10 @@ pub fn parse(pack: Pack, input: [u8]) -> Bench {
   }
 
   claim if succeeds {
-    result.is_total_of(filled(fields.decode_text(input).lines()), pack)
+    result.is_total_of(filled(fields.visible(fields.decode_text(input)).lines()), pack)
   }
 
-  parse_lines(pack, fields.decode_text(input).lines())
+  parse_lines(pack, fields.visible(fields.decode_text(input)).lines())
 }
 
 // Returns the name that was typed for an instrument, if it's in no recipe.

@@ -51,11 +51,24 @@ pub fn decode_text(input: [u8]) -> Str {
   text.trim_prefix("\u{feff}")
 }
 
-// Case and extra spaces make no difference. A name that couldn't be printed as it is, is refused.
+// Drops what doesn't show, such as a zero-width space or a soft hyphen. A mark that changes the
+// direction of text is kept, so that its name is refused.
+pub fn visible(text: Str) -> Text {
+  var kept = ""
+  for c in text.chars {
+    if c.is_unsafe_to_print() or not unicode.is_default_ignorable(c) { kept.push_char(c) }
+  }
+
+  kept
+}
+
+// Case, extra spaces and invisible characters make no difference. A name that couldn't be printed
+// as it is, is refused. Packs store the keys, so a change to them needs a new `packs.version`.
 pub fn parse_name(typed: Str) -> Name {
-  text = unicode.words(typed).join(" ")
-  if text.is_blank() { fail Problem.blank_name }
-  Name { key: unicode.name_key(text), text: Spelling.of(text) else fail Problem.control_character }
+  text = unicode.words(typed).filter(word => not visible(word).is_empty()).join(" ")
+  if text.is_empty() { fail Problem.blank_name }
+  key = unicode.name_key(visible(text))
+  Name { key, text: Spelling.of(text) else fail Problem.control_character }
 }
 
 // Gives each different name a position, in the order in which they're first seen.

@@ -18,7 +18,7 @@ test "no invisible character makes a new name, or a name by itself" {
     if c.is_unsafe_to_print() {
       expect parse_name(typed) fails :control_character
     } else {
-      expect parse_name(typed) == Name { text: typed, key: "kelly clamp" }
+      expect parse_name(typed) == Name { text: "Kel{c}ly clamp{c}", key: "kelly clamp" }
       expect parse_name("{c}") fails :blank_name
     }
   }

@@ -23,7 +23,7 @@ import ./tables { Table }
 import ./trays { Instrument, Item, Quantity, Tray }
 
 const magic = "TRAYS"
-const version: u8 = 1
+const version: u8 = 2
 const checksum_size = 4
 
 pub table Unreadable | message: Str {

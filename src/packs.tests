@@ -80,7 +80,7 @@ test "a pack that's cut short, or has any bit flipped, is refused" {
 
 test "a refusal says why" {
   expect open("recipe,instrument,quantity\n") fails :not_a_pack
-  expect open("TRAYS\u{2}....") fails :other_version
+  expect open(each("TRAYS\u{1}....", "TRAYS\u{3}....")) fails :other_version
   expect open(sample() + [0]) fails :damaged
 }
 
