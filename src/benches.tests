@@ -24,6 +24,10 @@ test "repeated lines and quantities add up" {
     == [(10, "Kelly clamp")]
 }
 
+test "lines that end with only a CR aren't run together" {
+  expect understood("2 x Kelly clamp\r3 handle\r") == [(2, "Kelly clamp"), (1, "3 handle")]
+}
+
 test "a line of zero-width spaces isn't a piece" {
   expect understood("Kelly clamp\n\u{200b}\n\u{feff}\n") == [(1, "Kelly clamp")]
 }
