@@ -9,7 +9,7 @@ const recipes = """
   """
 
 // Returns what the bench was taken to hold, rarest first, with a ? after an unknown name.
-fn understood(typed: Str) -> List<(Int, Text)> {
+fn understood(typed: [u8]) -> List<(Int, Text)> {
   file = packs.encode(catalogs.parse(recipes), 2)
   pack = packs.open(file)
   bench = parse(pack, typed)
@@ -26,6 +26,33 @@ test "repeated lines and quantities add up" {
 
 test "lines that end with only a CR aren't run together" {
   expect understood("2 x Kelly clamp\r3 handle\r") == [(2, "Kelly clamp"), (1, "3 handle")]
+}
+
+// Every line break that Unicode makes mandatory.
+table Ending          | text: Str {
+  lf                  | "\n"
+  cr_lf               | "\r\n"
+  cr                  | "\r"
+  vertical_tab        | "\u{b}"
+  form_feed           | "\u{c}"
+  next_line           | "\u{85}"
+  line_separator      | "\u{2028}"
+  paragraph_separator | "\u{2029}"
+}
+
+test "any line break ends one line, for counting pieces and for reporting a mistake" (
+  endings: List<Ending>,
+) {
+  typed = endings.map(ending => "Kelly clamp{ending.text}").join("")
+  lines = endings.size + 1
+  expect understood("{typed}Kelly clamp") == [(lines, "Kelly clamp")]
+  expect mistake_in("{typed}0 x Saw") == BadLine { line: lines, problem: :bad_quantity }
+  expect mistake_in(concat([typed, [0xe9]])) == BadLine { line: lines, problem: :not_utf8 }
+}
+
+fn mistake_in(typed: [u8]) -> BadLine? {
+  _ = understood(typed) catch BadLine(mistake) { return mistake }
+  none
 }
 
 test "a line of zero-width spaces isn't a piece" {
