@@ -18,7 +18,8 @@
 - Names of recipes and instruments match whatever their case, extra spaces and invisible characters,
   such as zero-width spaces and soft hyphens. The first spelling in the CSV file is the one that's
   printed. A name with nothing visible, or with a control character or a direction mark, is refused.
-- A tab or a line break in a name counts as a space.
+- A tab in a name counts as a space, and so does a line break in a quoted CSV cell. On the bench,
+  any of Unicode's line breaks ends a line, including a CR by itself.
 - Invisible characters are ignored anywhere on the bench, even in a quantity.
 - A pack in an older format is refused, with a message that says to make it again.
 - Repeated rows of a recipe add up, and so do repeated lines on the bench.

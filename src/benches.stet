@@ -6,6 +6,9 @@ import ./trays { Instrument, Item, Quantity, Tray, quantity_of }
 
 const digits = ascii_set("0123456789")
 
+// Unicode's line breaks, apart from LF. CR LF comes before CR, so that it counts as one.
+const line_breaks = ["\r\n", "\r", "\u{b}", "\u{c}", "\u{85}", "\u{2028}", "\u{2029}"]
+
 // Instruments that are in no recipe are the rarest of all, so they're numbered after the pack's.
 // `unknown` has their names, in that order.
 pub data Bench { tray: Tray, unknown: List<Name> }
@@ -155,16 +158,21 @@ fn parse_lines(pack: Pack, lines: [Str]) -> Bench {
   Bench { tray: Tray(items), unknown: unknown.names }
 }
 
+// Decodes the input, with an LF for each line break, and no invisible characters.
+fn plain_text(input: [u8]) -> Text {
+  var bytes = copy input
+  for line_break in line_breaks { bytes = bytes.replace(line_break, "\n") }
+  fields.visible(fields.decode_text(bytes))
+}
+
 pub fn parse(pack: Pack, input: [u8]) -> Bench {
   claim every names: List<Name> {
     if pack.has_instruments(names) { never fails Unreadable }
   }
 
-  claim if succeeds {
-    result.is_total_of(filled(fields.visible(fields.decode_text(input)).lines()), pack)
-  }
+  claim if succeeds { result.is_total_of(filled(plain_text(input).lines()), pack) }
 
-  parse_lines(pack, fields.visible(fields.decode_text(input)).lines())
+  parse_lines(pack, plain_text(input).lines())
 }
 
 // Returns the name that was typed for an instrument, if it's in no recipe.
