@@ -28,6 +28,18 @@ expect_text out 'add    1 x Clamp'
 echo '9 x Saw' | expect_exit 1 "$PROGRAM" find trays
 expect_text out 'found none'
 
+# Runs a command whose standard output is a pipe that nobody reads any more.
+into_closed_pipe() {
+  python3 -c '
+import os, subprocess, sys
+reader, writer = os.pipe()
+os.close(reader)
+sys.exit(subprocess.run(sys.argv[1:], stdout=writer).returncode)' "$@"
+}
+
+echo clamp | expect_exit 3 into_closed_pipe "$PROGRAM" find trays
+expect_text err 'the output is incomplete'
+
 expect_exit 2 "$PROGRAM" pack missing -o trays
 expect_text err 'no such file or folder'
 
