@@ -34,7 +34,7 @@ fn read_file(file: cli.File) -> List<u8> {
 }
 
 fn print(text: Str) {
-  io.with_stdout(add => add(text)) catch e {
+  io.write_stdout(text) catch e {
     fail Failure.write_failed("the output is incomplete: {e.unquoted()}")
   }
 }
