@@ -28,6 +28,10 @@ expect_text out 'add    1 x Clamp'
 echo '9 x Saw' | expect_exit 1 "$PROGRAM" find trays
 expect_text out 'found none'
 
+# A pack that's sent down a pipe is the same as one that's saved.
+"$PROGRAM" pack recipes.csv -o /dev/stdout 2> err | cat > piped
+cmp piped trays
+
 # Runs a command whose standard output is a pipe that nobody reads any more.
 into_closed_pipe() {
   python3 -c '
