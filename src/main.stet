@@ -40,6 +40,10 @@ fn print(text: Str) {
 }
 
 fn pack_recipes(recipes: cli.File, options: PackOptions) -> u8 {
+  // The pack may be going to /dev/stdout, where anything else that's printed would damage it.
+  claim never uses Stdout
+  claim never uses Console
+
   catalog = catalogs.parse(read_file(recipes)) catch BadLine(mistake) {
     fail Failure.bad_input("{recipes.text()}: {mistake.message()}")
   }
