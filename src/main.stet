@@ -65,7 +65,7 @@ fn pack_recipes(recipes: cli.File, options: PackOptions) -> u8 {
   recipe_count = catalog.recipes.size.with_noun("recipe")
   instrument_count = catalog.instruments.size.with_noun("instrument")
   limit = options.differences.with_noun("difference")
-  print("Packed {recipe_count} and {instrument_count}, indexed for up to {limit}.\n")
+  io.print_error("Packed {recipe_count} and {instrument_count}, indexed for up to {limit}.")
   0
 }
 

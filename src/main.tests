@@ -22,7 +22,7 @@ fn refusal(message: Str) -> CommandResult {
 test "pack writes a pack, and says what's in it" with scenarios {
   with_tool(() => {
     expect run_command("pack recipes.csv -o trays") == CommandResult {
-      stdout: "Packed 5 recipes and 11 instruments, indexed for up to 6 differences.\n",
+      stderr: "Packed 5 recipes and 11 instruments, indexed for up to 6 differences.\n",
     }
 
     file = read_file_bytes("trays") else panic("no pack was written")

@@ -52,12 +52,12 @@ def differences(bench, recipe):
     return sum(bench.values()) + sum(recipe.values()) - 2 * shared
 
 
-def run(arguments, typed="", exit_code=0):
+def run(arguments, typed="", exit_code=0, stderr=""):
     """Returns what the program printed, and how many milliseconds it took."""
     start = time.perf_counter()
     command = [os.environ["PROGRAM"], *arguments]
     result = subprocess.run(command, input=typed, capture_output=True, text=True)
-    assert (result.returncode, result.stderr) == (exit_code, ""), result
+    assert (result.returncode, result.stderr) == (exit_code, stderr), result
     return result.stdout, 1000 * (time.perf_counter() - start)
 
 
@@ -106,7 +106,9 @@ def main():
         for name, tray in recipes.items():
             file.writelines(f"{name},{instrument},{count}\n" for instrument, count in tray.items())
 
-    _, elapsed = run(["pack", "recipes.csv", "-o", "trays", "-d", str(LIMIT)])
+    counts = f"{len(recipes):,} recipes and {len(set().union(*recipes.values())):,} instruments"
+    summary = f"Packed {counts}, indexed for up to {LIMIT} differences.\n"
+    _, elapsed = run(["pack", "recipes.csv", "-o", "trays", "-d", str(LIMIT)], stderr=summary)
     sizes = f"{os.path.getsize('recipes.csv'):,} bytes into {os.path.getsize('trays'):,}"
     print(f"pack: {elapsed:.0f} ms, {sizes}")
 

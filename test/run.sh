@@ -20,7 +20,7 @@ expect_text() {
 
 printf 'recipe,instrument,quantity\nMinor,Clamp,2\nMinor,Probe,1\n' > recipes.csv
 expect_exit 0 "$PROGRAM" pack recipes.csv -o trays
-expect_text out 'Packed 1 recipe and 2 instruments'
+expect_text err 'Packed 1 recipe and 2 instruments'
 
 printf 'clamp\nprobe\n' | expect_exit 0 "$PROGRAM" find trays
 expect_text out 'add    1 x Clamp'
