@@ -113,7 +113,29 @@ fn renumbered(totals: Map<Size, Quantity>, numbers: [Instrument]) -> Tray {
   Tray(items)
 }
 
+// Whether a recipe has the name of the one at `at`, and the same quantity of each named instrument.
+spec fn Draft.is_kept_as(self, at: Int, recipe: Recipe, instruments: [Name]) -> Bool {
+  @recipes.names.get(at) is some(name)
+    and @contents.get(at) is some(totals)
+    and recipe.name == name.text
+    and every rank, instrument in instruments {
+      every position, known in @instruments.names {
+        if known.key == instrument.key {
+          quantity_of(recipe.tray.items, rank + 1) == total_of(totals, position)
+        }
+      }
+    }
+}
+
 fn Draft.catalog(self) -> Catalog {
+  // Sorting and renumbering lose nothing, and never put one name on another's contents.
+  claim result.instruments.size == @instruments.names.size
+  claim every name in @instruments.names { result.instruments.has(name) }
+  claim result.recipes.size == @contents.size
+  claim every at in 0..@contents.size {
+    any recipe in result.recipes { @is_kept_as(at, recipe, result.instruments) }
+  }
+
   order = @commonest_first()
   numbers = numbering(order)
   names = @recipes.names
@@ -125,7 +147,10 @@ fn Draft.catalog(self) -> Catalog {
   }
 
   proof ordering_has_each_once(order)
-  Catalog { instruments: order.map(position => @instruments.names[position]), recipes }
+  proof ordering_has_each_once(by_name)
+  instruments = order.map(position => @instruments.names[position])
+  prove every id, at in by_name { @is_kept_as(at, recipes[id], instruments) }
+  Catalog { instruments, recipes }
 }
 
 // Moves to the next row that isn't blank, and returns false if there's none.

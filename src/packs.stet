@@ -110,6 +110,10 @@ fn key_order(names: [Name]) -> List<Size> {
 }
 
 pub fn index_of(catalog: Catalog, limit: Size) -> List<List<Posting>> {
+  claim prefix.covers(result, catalog.trays(), limit)
+  claim prefix.has_only_prefixes(result, catalog.trays(), limit)
+  claim result.sum(postings => postings.size) <= catalog.recipes.size * (limit + 1)
+
   prefix.build_index(catalog.trays(), catalog.instruments.size, limit)
 }
 
