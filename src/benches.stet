@@ -114,9 +114,27 @@ fn parse_item(pack: Pack, typed: Str, edit unknown: Register) -> Item {
   Item { instrument, quantity: line.quantity }
 }
 
+spec fn quantity_on(typed: Str, pack: Pack) -> Int {
+  claim result >= 0
+
+  if parse_line(pack, typed) returns line { line.quantity } else { 0 }
+}
+
+// Whether each line can be read by itself, and there are too few pieces for a total to be too
+// large.
+spec fn are_acceptable(lines: [Str], pack: Pack) -> Bool {
+  (every typed in lines { typed.is_blank() or parse_line(pack, typed) succeeds })
+    and lines.sum(typed => quantity_on(typed, pack)) <= trays.max_quantity
+}
+
 fn parse_lines(pack: Pack, lines: [Str]) -> Bench {
   claim every names: List<Name> {
     if pack.has_instruments(names) { never fails Unreadable }
+  }
+
+  // A good bench is never refused.
+  claim every names: List<Name> {
+    if pack.has_instruments(names) and are_acceptable(lines, pack) { succeeds }
   }
 
   claim if succeeds { result.is_total_of(filled(lines), pack) }
@@ -132,6 +150,10 @@ fn parse_lines(pack: Pack, lines: [Str]) -> Bench {
     invariant are_items_for(seen, filled(lines[..at]), pack, unknown.names)
     invariant every instrument: Size {
       total_of(totals, instrument) == quantity_of(seen, instrument)
+    }
+
+    invariant every instrument: Size {
+      total_of(totals, instrument) <= lines[..at].sum(done => quantity_on(done, pack))
     }
 
     invariant every instrument, _ in totals {
@@ -168,6 +190,14 @@ fn plain_text(input: [u8]) -> Text {
 pub fn parse(pack: Pack, input: [u8]) -> Bench {
   claim every names: List<Name> {
     if pack.has_instruments(names) { never fails Unreadable }
+  }
+
+  claim every names: List<Name> {
+    if pack.has_instruments(names)
+        and plain_text(input) returns text
+        and are_acceptable(text.lines(), pack) {
+      succeeds
+    }
   }
 
   claim if succeeds { result.is_total_of(filled(plain_text(input).lines()), pack) }
