@@ -33,7 +33,6 @@ proof fn rows_read_back(stored: Table, rows: [List<u8>]) {
   claim if stored.is_laid_out_for(rows) { stored.holds(rows) }
 
   if stored.is_laid_out_for(rows) {
-    prove stored.size() == rows.size
     prove every at, row in rows { stored.row(at) is some(found) and found == row } by {
       // A row lies between its own offset and the next one.
       offset_reads_back(stored, rows, at)
