@@ -1,6 +1,19 @@
 # Notes
 
 ## Open questions
+- **Should a CSV cell be allowed to span lines?** It is, as spreadsheets write notes that way. But
+  in a file that's edited by hand, two stray quotes, such as ditto marks in a notes column, join the
+  rows between them into one cell. Those rows are lost with no warning, so an incomplete tray can be
+  an exact match. Refusing such cells would stop that, and would refuse notes of several lines too.
+- **Is `8 x 8 gauze` eight pieces if no recipe has `8 x 8 gauze` or `8 gauze`?** Here it is, and it's
+  pointed out as unknown. One such stray piece can put the right recipe beyond the limit. The
+  alternative is to refuse the line, and ask for `1 x 8 x 8 gauze`.
+- **How many kinds of instrument do the real recipes use?** A search checks a handful of recipes only
+  if there are thousands (README.md has figures). With fewer, that would take a second filter.
+- **Should `pack -o` replace a file that isn't a pack?** It replaces any file but its own CSV.
+- **Must a pack be trusted against edits, or against a newer CSV file?** Neither is noticed. An edited
+  pack with a corrected checksum can give wrong answers. It would take a signature to stop that.
+- **Are any names in Turkish?** Case follows Unicode's default rules, so `KISKAÇ` isn't `Kıskaç`.
 - **Is a swapped piece one difference or two?** Here it's two, one to remove and one to add, so the
   number of differences is the number of pieces that the technician handles.
 - **How many differences are allowed?** The spec says only "a few pieces". The default is 6, which
