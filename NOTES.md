@@ -46,3 +46,4 @@
   instrument. If it could also be a quantity of another known one, it's refused.
 - The recipes in a tie are listed by name. Removals come before additions, each rarest first.
 - An empty bench, a CSV file with no recipes, and a pack that would overwrite its CSV are refused.
+- `pack` prints its summary to standard error, so the pack itself can go to /dev/stdout.
