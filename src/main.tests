@@ -19,6 +19,8 @@ fn refusal(message: Str) -> CommandResult {
   CommandResult { exit_code: 2, stderr: "tray: {message}\n" }
 }
 
+fn all_files() -> Map<Text, List<u8>> { scenarios.main_host().edit_disk(disk => copy disk.files) }
+
 test "pack writes a pack, and says what's in it" with scenarios {
   with_tool(() => {
     expect run_command("pack recipes.csv -o trays") == CommandResult {
@@ -186,4 +188,47 @@ test "a repack can run beside a search or another repack" with scenarios {
   with_new_recipes(() => check_concurrent(other, "pack new.csv -o trays", reads: [
     "find trays bench",
   ]))
+}
+
+const minor_recipe = "recipe,instrument,quantity,notes\nMinor,Probe,1,inspect\r\n"
+  + "Minor,Kelly clamp,2,\"\"\"\"\r\nMinor,Bone saw,1,\"blade, 6\"\"\"\r\nMinor,Towel clip,4,\r\n"
+
+test "a cell that spans lines is refused where it begins, and the old pack stays" with scenarios {
+  ditto_marks = """
+    recipe,instrument,quantity,notes
+    Minor,Probe,1,inspect
+    Minor,Kelly clamp,2,"
+    Minor,Bone saw,1,"
+    Minor,Towel clip,4,
+
+    """
+  inches = "recipe,instrument,quantity\r\nMinor,Probe,1\r\n\r\nMinor,\"Kelly clamp,2\r\n"
+    + "Minor,Bone saw,1\r\nMinor,Mayo scissors 6\",1\r\n"
+  note = "recipe,instrument,quantity,notes\nMinor,Probe,1,\"check the tip\rbefore use\"\n"
+    + "Minor,Bone saw,1,\n"
+  reason = "a cell spans lines. Look for a stray quote, or put the cell on one line"
+  expected = """
+    On the bench: 7 pieces
+
+    1 difference
+      Minor
+        add    1 x Bone saw
+
+    Checked 1 of 1 recipe, and found 1 within 6 differences.
+
+    """
+  with_tool(() => {
+    write_file("good.csv", minor_recipe)
+    expect run_command("pack good.csv -o trays").exit_code == 0
+    before = all_files()
+    for (text, line) in [(ditto_marks, 3), (inches, 4), (note, 2)] {
+      write_file("bad.csv", text)
+      expect run_command("pack bad.csv -o trays") == refusal("bad.csv: line {line}: {reason}")
+      scenarios.remove_file("bad.csv")
+      expect all_files() == before
+    }
+
+    expect run_command("find trays", input: "Probe\n2 x Kelly clamp\n4 x Towel clip\n")
+      == CommandResult { stdout: expected }
+  })
 }
