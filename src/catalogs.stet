@@ -153,6 +153,12 @@ fn Draft.catalog(self) -> Catalog {
   Catalog { instruments, recipes }
 }
 
+spec fn has_one_line_cells(text: [u8]) -> Bool {
+  every row in csv.table_of(text, ',') {
+    every cell in row { not cell.has('\n') and not cell.has('\r') }
+  }
+}
+
 // Moves to the next row that isn't blank, and returns false if there's none.
 fn next_row(edit reader: csv.Reader) -> Bool {
   while reader.next() {
@@ -170,6 +176,9 @@ fn find_column(header: [Text], line: Int, name: Str) -> Size {
 
 // `csv.named_reader` would refuse a short blank row, and two ignored columns of the same name.
 fn read_rows(text: Str) -> Draft {
+  // No row can be hidden inside another's cell, even in the header or a blank row.
+  claim if succeeds { has_one_line_cells(csv.without_bom(text, true)) }
+
   var reader = csv.reader(text, ','), draft = Draft {}
   header: List<Text> = if next_row(edit reader) {
     reader.row.map(name => name.trim().lower_ascii())

@@ -60,3 +60,76 @@ test "a mistake is reported by its line" {
   expect parse("{header}A,Saw,0\n") fails BadLine { line: 2, problem: :bad_quantity }
   expect parse("{header}A,Saw,4294967295\nA,Saw,1") fails BadLine { line: 3, problem: :too_many }
 }
+
+// Each of these makes a cell that holds a line break, whatever the lines after it have.
+table Break   | cell: Str {
+  ditto_mark  | `"`
+  stray_quote | `"Kelly clamp`
+  lf          | "\"check\nthe tip\""
+  cr          | "\"check\rthe tip\""
+  cr_lf       | "\"check\r\nthe tip\""
+  only_lf     | "\"\n\""
+  only_cr     | "\" \r\""
+  unquoted_cr | "check\rthe tip"
+}
+
+type Choice = Int where 0 <= it <= 3
+
+// A line of a sheet with four columns. `broken` puts a line break in one of them.
+data SheetLine { row: SheetRow, broken: (Choice, Break)?, ends_with_cr_lf: Bool }
+type SheetRow = empty | blank | item(recipe: Choice, instrument: Choice, note: Choice)
+
+fn SheetLine.text(self, take cells: List<Text>) -> Text {
+  if @broken is some((column, kind)) { cells[column % cells.size] = kind.cell }
+  cells.join(",") + if @ends_with_cr_lf { "\r\n" } else { "\n" }
+}
+
+fn SheetRow.cells(self) -> List<Text> {
+  notes = ["", "inspect", `""""`, `"blade, 6"""`]
+  match self {
+    :empty => [""]
+    :blank => ["", " ", "", ""]
+    :item(recipe, instrument, note) => [notes[note], "Set {recipe}", "Tool {instrument}", "1"]
+  }
+}
+
+// The first line's row is replaced by the header.
+fn sheet_of(lines: [SheetLine]) -> Text {
+  var text = ""
+  for at, line in lines {
+    text.add(
+      line.text(
+        if at == 0 { ["notes", "recipe", "instrument", "quantity"] } else { line.row.cells() }
+      )
+    )
+  }
+
+  text
+}
+
+test "every line after the header is blank or counted" (first: SheetLine, rest: List<SheetLine>) {
+  catalog = parse(sheet_of(([first] + rest).map(line => SheetLine { ..line, broken: none })))
+  var listed = Map<Text, Int>(), counted = Map<Text, Int>()
+  for line in rest {
+    if line.row is :item(recipe, tool, _) { listed.increment("Set {recipe}: Tool {tool}") }
+  }
+
+  for recipe in catalog.recipes {
+    for item in recipe.tray.items {
+      counted["{recipe.name}: {catalog.instruments[item.instrument - 1].text}"] = item.quantity
+    }
+  }
+
+  expect counted == listed
+}
+
+test "a sheet is refused at its first cell with a line break" (lines: List<SheetLine>) {
+  first = lines.find_where(line => line.broken is not none) else return
+  _ = parse(sheet_of(lines)) catch mistake {
+    expect mistake.line == first + 1
+    expect mistake.message().ends_with("Look for a stray quote, or put the cell on one line")
+    return
+  }
+
+  panic("the sheet was accepted")
+}
