@@ -1,10 +1,6 @@
 # Notes
 
 ## Open questions
-- **Should a CSV cell be allowed to span lines?** It is, as spreadsheets write notes that way. But
-  in a file that's edited by hand, two stray quotes, such as ditto marks in a notes column, join the
-  rows between them into one cell. Those rows are lost with no warning, so an incomplete tray can be
-  an exact match. Refusing such cells would stop that, and would refuse notes of several lines too.
 - **Is `8 x 8 gauze` eight pieces if no recipe has `8 x 8 gauze` or `8 gauze`?** Here it is, and it's
   pointed out as unknown. One such stray piece can put the right recipe beyond the limit. The
   alternative is to refuse the line, and ask for `1 x 8 x 8 gauze`.
@@ -26,13 +22,15 @@
 4. Equally close recipes are shown as a tie, and a closer recipe always comes first.
 5. The index holds only each recipe's rarest few items.
 6. A damaged pack is refused, and isn't used to name a tray. An undamaged one is never refused.
+7. If a CSV file is packed, every line after its header is either a blank row or counted in its recipe.
 
 ## Other rules
 - Names of recipes and instruments match whatever their case, extra spaces and invisible characters,
   such as zero-width spaces and soft hyphens. The first spelling in the CSV file is the one that's
   printed. A name with nothing visible, or with a control character or a direction mark, is refused.
-- A tab in a name counts as a space, and so does a line break in a quoted CSV cell. On the bench,
-  any of Unicode's line breaks ends a line, including a CR by itself.
+- A tab in a name counts as a space. A line of the CSV file ends only at LF or CR LF. Any other CR is
+  refused there, and Unicode's other line breaks count as spaces in a name. On the bench, any of
+  Unicode's line breaks ends a line, including a CR by itself.
 - Invisible characters are ignored anywhere on the bench, even in a quantity.
 - A pack in an older format is refused, with a message that says to make it again.
 - Repeated rows of a recipe add up, and so do repeated lines on the bench.

@@ -2,7 +2,7 @@
 part proofs/catalogs
 
 import csv
-import ./fields { BadLine, Name, Register, Spelling, total_of }
+import ./fields { BadLine, Name, Problem, Register, Spelling, total_of }
 import ./trays { Instrument, Item, Quantity, Tray, quantity_of }
 
 pub data Recipe { name: Spelling, tray: Tray }
@@ -159,9 +159,37 @@ spec fn has_one_line_cells(text: [u8]) -> Bool {
   }
 }
 
+// Like `reader.next`, but refuses a cell that spans lines. CSV allows one, but nothing can tell it
+// from two stray quotes with rows between them.
+fn next_line(edit reader: csv.Reader) -> Bool {
+  claim every text: List<u8> {
+    if succeeds and is_unbroken_so_far(old reader, text) {
+      is_unbroken_so_far(reader, text) and (result or has_one_line_cells(text))
+    }
+  }
+
+  has_row = reader.next() catch e {
+    // The reader only gets past a row's first line inside a cell, so that's the first mistake.
+    problem: Problem = if e.line > reader.line { :spans_lines } else { :bad_csv(e.kind) }
+    fail BadLine { line: reader.line, problem }
+  }
+
+  if reader.row.any(cell => cell.has('\n') or cell.has('\r')) {
+    fail BadLine { line: reader.line, problem: :spans_lines }
+  }
+
+  has_row
+}
+
 // Moves to the next row that isn't blank, and returns false if there's none.
 fn next_row(edit reader: csv.Reader) -> Bool {
-  while reader.next() {
+  claim every text: List<u8> {
+    if succeeds and is_unbroken_so_far(old reader, text) {
+      is_unbroken_so_far(reader, text) and (result or has_one_line_cells(text))
+    }
+  }
+
+  while next_line(edit reader) {
     if not reader.row.all(cell => cell.is_blank()) { return true }
   }
 
@@ -204,9 +232,5 @@ fn read_rows(text: Str) -> Draft {
 }
 
 pub fn parse(input: [u8]) -> Catalog fails BadLine {
-  draft = read_rows(fields.decode_text(input)) catch csv.ParseError(e) {
-    fail BadLine { line: e.line, problem: :bad_csv(e.kind) }
-  }
-
-  draft.catalog()
+  read_rows(fields.decode_text(input)).catalog()
 }

@@ -61,6 +61,13 @@ test "a mistake is reported by its line" {
   expect parse("{header}A,Saw,4294967295\nA,Saw,1") fails BadLine { line: 3, problem: :too_many }
 }
 
+test "a stray quote is reported on its own line, and not at the next quoted cell" {
+  expect parse("{header}\nA,\"Saw,1\nA,Probe,1\nA,\"Mayo, curved\",1\n") fails BadLine {
+    line: 3,
+    problem: :spans_lines,
+  }
+}
+
 // Each of these makes a cell that holds a line break, whatever the lines after it have.
 table Break   | cell: Str {
   ditto_mark  | `"`

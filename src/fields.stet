@@ -16,6 +16,7 @@ pub type Name { pub readonly text: Spelling, pub readonly key: Text }
 pub type Problem =
   | not_utf8
   | bad_csv(csv.ErrorKind)
+  | spans_lines
   | missing_column(Text)
   | blank_name
   | control_character
@@ -26,9 +27,12 @@ pub type Problem =
 pub data BadLine { line: Int, problem: Problem }
 
 pub fn BadLine.message(self) -> Text {
+  advice = "Look for a stray quote, or put the cell on one line"
   reason: Text = match @problem {
     :not_utf8 => "the text isn't UTF-8"
+    :bad_csv(kind) if kind is :unclosed_quote | :bare_cr => "{kind.message()}. {advice}"
     :bad_csv(kind) => "{kind.message()}"
+    :spans_lines => "a cell spans lines. {advice}"
     :missing_column(column) => "the header has no \"{column}\" column"
     :blank_name => "a name is blank"
     :control_character => "a name has a control character"
