@@ -232,3 +232,17 @@ test "a cell that spans lines is refused where it begins, and the old pack stays
       == CommandResult { stdout: expected }
   })
 }
+
+fn refusal_to_replace(name: Str) -> CommandResult {
+  refusal("{name}: it isn't a pack, so it wasn't replaced. Remove it or choose another name")
+}
+
+test "a slip after -o doesn't destroy a list of recipes or a bench" with scenarios {
+  with_new_recipes(() => {
+    before = all_files()
+    for name in ["recipes.csv", "bench"] {
+      expect run_command("pack new.csv -o {name}") == refusal_to_replace(name)
+      expect all_files() == before
+    }
+  })
+}
