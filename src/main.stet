@@ -29,6 +29,24 @@ FindOptions is cli.Cli { differences as "-d --differences N" }
 
 type Failure = bad_input(Text) | write_failed(Text)
 
+// A file with anything in it is never overwritten if `find` would say that it isn't a pack.
+claim before io.save(path, _, _) { had_nothing_to_lose(path) or started_like_a_pack(path) }
+claim never uses files except [files.read, io.save]
+
+spec fn had_nothing_to_lose(path: Path) -> Bool {
+  any io.stat(seen) returned found {
+    seen == path and if found is some(stat) { stat.kind != :file or stat.size == 0 }
+  }
+}
+
+spec fn started_like_a_pack(path: Path) -> Bool {
+  any io.File.read_exact(file, at, _) returned found {
+    file.name == path.display() and at == 0 and found is some(start) and every contents: List<u8> {
+      if contents.starts_with(start) { not (packs.open(contents) fails :not_a_pack) }
+    }
+  }
+}
+
 fn read_file(file: cli.File) -> List<u8> {
   io.read(file.path()) catch e { fail Failure.bad_input("{e.unquoted()}") }
 }
@@ -43,6 +61,9 @@ fn pack_recipes(recipes: cli.File, options: PackOptions) -> u8 {
   // The pack may be going to /dev/stdout, where anything else that's printed would damage it.
   claim never uses Stdout
   claim never uses Console
+
+  // A refusal leaves every file as it was.
+  claim if fails Failure.bad_input(_) { io.save never called }
 
   catalog = catalogs.parse(read_file(recipes)) catch BadLine(mistake) {
     fail Failure.bad_input("{recipes.text()}: {mistake.message()}")

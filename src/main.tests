@@ -246,3 +246,27 @@ test "a slip after -o doesn't destroy a list of recipes or a bench" with scenari
     }
   })
 }
+
+type StartSize = Int where 0 <= it <= 8
+
+test "pack replaces a file just if it's empty or find takes it for a pack" (
+  kept: StartSize?,
+  added: List<u8>,
+) with scenarios {
+  with_demo_pack(() => {
+    pack = read_file_bytes("trays") else panic("no pack was written")
+    contents = concat([pack[..kept else pack.size], added])
+    write_file("out", contents)
+    is_foreign = run_command("find out", input: "Saw").stderr.contains("it isn't a pack")
+    var expected = all_files()
+    packed = run_command("pack recipes.csv -o out")
+    if is_foreign and not contents.is_empty() {
+      expect packed == refusal_to_replace("out")
+    } else {
+      expect packed.exit_code == 0
+      expected["out"] = pack
+    }
+
+    expect all_files() == expected
+  })
+}
