@@ -6,7 +6,6 @@
   alternative is to refuse the line, and ask for `1 x 8 x 8 gauze`.
 - **How many kinds of instrument do the real recipes use?** A search checks a handful of recipes only
   if there are thousands (README.md has figures). With fewer, that would take a second filter.
-- **Should `pack -o` replace a file that isn't a pack?** It replaces any file but its own CSV.
 - **Must a pack be trusted against edits, or against a newer CSV file?** Neither is noticed. An edited
   pack with a corrected checksum can give wrong answers. It would take a signature to stop that.
 - **Are any names in Turkish?** Case follows Unicode's default rules, so `KISKAÇ` isn't `Kıskaç`.
@@ -23,6 +22,8 @@
 5. The index holds only each recipe's rarest few items.
 6. A damaged pack is refused, and isn't used to name a tray. An undamaged one is never refused.
 7. If a CSV file is packed, every line after its header is either a blank row or counted in its recipe.
+8. `pack` never overwrites a nonempty file that `find` would say isn't a pack.
+9. When `pack` refuses, every file is as it was.
 
 ## Other rules
 - Names of recipes and instruments match whatever their case, extra spaces and invisible characters,
@@ -44,4 +45,7 @@
   instrument. If it could also be a quantity of another known one, it's refused.
 - The recipes in a tie are listed by name. Removals come before additions, each rarest first.
 - An empty bench, a CSV file with no recipes, and a pack that would overwrite its CSV are refused.
+- An output that's a link, or a name such as /dev/stdout, is judged by the file that it leads to. So
+  `-o /dev/stdout >> notes.txt` is refused, if that file has notes in it.
+- A nonempty output that can't be read might not be a pack, so it's left alone, with exit code 3.
 - `pack` prints its summary to standard error, so the pack itself can go to /dev/stdout.

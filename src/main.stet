@@ -57,6 +57,13 @@ fn print(text: Str) {
   }
 }
 
+// Only an ordinary file is read, since reading a pipe or a device could wait, or take its data.
+fn may_overwrite(path: Path) -> Bool {
+  stat = io.stat(path) else return true
+  if stat.kind != :file or stat.size == 0 { return true }
+  io.open(path).read_exact(0, packs.magic.size) is some(start) and start == packs.magic.bytes
+}
+
 fn pack_recipes(recipes: cli.File, options: PackOptions) -> u8 {
   // The pack may be going to /dev/stdout, where anything else that's printed would damage it.
   claim never uses Stdout
@@ -73,12 +80,19 @@ fn pack_recipes(recipes: cli.File, options: PackOptions) -> u8 {
     fail Failure.bad_input("{recipes.text()}: it has no recipes")
   }
 
+  // Encoding comes first, to leave the output less time to change between its check and the save.
+  pack = packs.encode(catalog, options.differences)
   {
     if io.is_same_file(recipes.path(), options.out.path()) {
       fail Failure.bad_input("the pack would overwrite {recipes.text()}")
     }
 
-    io.save(options.out.path(), packs.encode(catalog, options.differences))
+    if not may_overwrite(options.out.path()) {
+      reason = "it isn't a pack, so it wasn't replaced. Remove it or choose another name"
+      fail Failure.bad_input("{options.out.text()}: {reason}")
+    }
+
+    io.save(options.out.path(), pack)
   } catch io.Error(e) {
     fail Failure.write_failed("{e.unquoted()}")
   }

@@ -1,4 +1,5 @@
 // These tests run the real main on a simulated machine.
+import file_details
 import server/scenarios {
   CommandResult, check_all_or_nothing, check_concurrent, read_file_bytes, run_command, write_file,
 }
@@ -268,5 +269,37 @@ test "pack replaces a file just if it's empty or find takes it for a pack" (
     }
 
     expect all_files() == expected
+  })
+}
+
+test "an empty file, a damaged pack and another version's pack are replaced" with scenarios {
+  with_demo_pack(() => {
+    for contents in ["", "TRAYS", "TRAYS\u{2}damaged", "TRAYS\u{1}made by an older version"] {
+      write_file("out", contents)
+      expect run_command("pack recipes.csv -o out").exit_code == 0
+      expect read_file_bytes("out") == read_file_bytes("trays")
+    }
+  })
+}
+
+test "pack doesn't overwrite its input, even if that starts like a pack" with scenarios {
+  text = "TRAYS,recipe,instrument,quantity\n,Minor,Saw,1\n"
+  with_tool(() => {
+    write_file("t.csv", text)
+    expect run_command("pack t.csv -o t.csv") == refusal("the pack would overwrite t.csv")
+    expect scenarios.read_file("t.csv") == text
+  })
+}
+
+test "a file that can be written but not read is left alone" with scenarios {
+  with_new_recipes(() => {
+    scenarios.main_host().edit_disk(disk => {
+      with Fs, Disk, FileInfo, FileControl = edit disk { file_details.chmod("bench", 0o200) }
+    })
+
+    before = all_files()
+    expect run_command("pack new.csv -o bench")
+      == CommandResult { exit_code: 3, stderr: "tray: bench: access is denied\n" }
+    expect all_files() == before
   })
 }

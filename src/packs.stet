@@ -22,7 +22,7 @@ import ./prefix { Key, PieceCount, Place, Posting, RecipeId, is_indexed }
 import ./tables { Table }
 import ./trays { Instrument, Item, Quantity, Tray }
 
-const magic = "TRAYS"
+pub const magic = "TRAYS"  // Any file that starts with this is taken for a pack.
 const version: u8 = 2
 const checksum_size = 4
 

@@ -31,6 +31,24 @@ expect_text out 'found none'
 # A pack that's sent down a pipe is the same as one that's saved.
 "$PROGRAM" pack recipes.csv -o /dev/stdout 2> err | cat > piped
 cmp piped trays
+expect_exit 0 "$PROGRAM" pack recipes.csv -o /dev/stdout
+cmp out trays
+expect_exit 0 "$PROGRAM" pack recipes.csv -o /dev/null
+
+# A file that isn't a pack is left alone, however it's reached.
+cp recipes.csv master.csv
+ln -s master.csv link
+for name in master.csv link /dev/fd/3; do
+  expect_exit 2 "$PROGRAM" pack recipes.csv -o "$name" 3>> master.csv
+  expect_text err "$name: it isn't a pack"
+  cmp master.csv recipes.csv
+done
+
+# A pack is replaced through a link.
+printf 'TRAYS\001' > old
+ln -s old current
+expect_exit 0 "$PROGRAM" pack recipes.csv -o current
+cmp old trays
 
 # Runs a command whose standard output is a pipe that nobody reads any more.
 into_closed_pipe() {
