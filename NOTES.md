@@ -1,19 +1,5 @@
 # Notes
 
-## Open questions
-- **Is `8 x 8 gauze` eight pieces if no recipe has `8 x 8 gauze` or `8 gauze`?** Here it is, and it's
-  pointed out as unknown. One such stray piece can put the right recipe beyond the limit. The
-  alternative is to refuse the line, and ask for `1 x 8 x 8 gauze`.
-- **How many kinds of instrument do the real recipes use?** A search checks a handful of recipes only
-  if there are thousands (README.md has figures). With fewer, that would take a second filter.
-- **Must a pack be trusted against edits, or against a newer CSV file?** Neither is noticed. An edited
-  pack with a corrected checksum can give wrong answers. It would take a signature to stop that.
-- **Are any names in Turkish?** Case follows Unicode's default rules, so `KISKAÇ` isn't `Kıskaç`.
-- **Is a swapped piece one difference or two?** Here it's two, one to remove and one to add, so the
-  number of differences is the number of pieces that the technician handles.
-- **How many differences are allowed?** The spec says only "a few pieces". The default is 6, which
-  covers three swaps, and both commands take another number.
-
 ## Rules that must always hold
 1. No recipe within the allowed number of differences is ever missed, and none beyond it is shown.
 2. Duplicate instruments count separately: two clamps short is two differences.
@@ -29,6 +15,7 @@
 - Names of recipes and instruments match whatever their case, extra spaces and invisible characters,
   such as zero-width spaces and soft hyphens. The first spelling in the CSV file is the one that's
   printed. A name with nothing visible, or with a control character or a direction mark, is refused.
+- Case follows Unicode's default rules, with nothing special for Turkish, so `KISKAÇ` isn't `Kıskaç`.
 - A tab in a name counts as a space. A line of the CSV file ends only at LF or CR LF. Any other CR is
   refused there, and Unicode's other line breaks count as spaces in a name. On the bench, any of
   Unicode's line breaks ends a line, including a CR by itself.

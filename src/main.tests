@@ -303,3 +303,37 @@ test "a file that can be written but not read is left alone" with scenarios {
     expect all_files() == before
   })
 }
+
+test "8 x 8 gauze that's in no recipe is eight pieces, and 1 x 8 x 8 gauze is one" with scenarios {
+  complete = "Probe\n2 x Kelly clamp\nBone saw\n4 x Towel clip\n"
+  one = """
+    On the bench: 9 pieces
+    In no recipe, so check the spelling: 1 x 8 x 8 gauze
+
+    1 difference
+      Minor
+        remove 1 x 8 x 8 gauze
+
+    Checked 1 of 1 recipe, and found 1 within 6 differences.
+
+    """
+  eight = """
+    On the bench: 16 pieces
+    In no recipe, so check the spelling: 8 x 8 gauze
+
+    8 differences
+      Minor
+        remove 8 x 8 gauze
+
+    Checked 1 of 1 recipe, and found 1 within 8 differences.
+
+    """
+  with_tool(() => {
+    write_file("good.csv", minor_recipe)
+    expect run_command("pack good.csv -o trays").exit_code == 0
+    expect run_command("find trays", input: "{complete}1 x 8 x 8 gauze\n")
+      == CommandResult { stdout: one }
+    expect run_command("find trays -d 8", input: "{complete}8 x 8 gauze\n")
+      == CommandResult { stdout: eight }
+  })
+}
