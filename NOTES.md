@@ -7,31 +7,56 @@
 4. Equally close recipes are shown as a tie, and a closer recipe always comes first.
 5. The index holds only each recipe's rarest few items.
 6. A damaged pack is refused, and isn't used to name a tray. An undamaged one is never refused.
-7. If a CSV file is packed, every line after its header is either a blank row or counted in its recipe.
+7. If a CSV file is packed, every line after its header is either a blank row or counted: in its
+   recipe, or as a name.
 8. `pack` never overwrites a nonempty file that `find` would say isn't a pack.
 9. When `pack` refuses, every file is as it was.
+10. Which of its names an instrument goes by, on the bench or in a recipe, never changes the report.
+11. No name ever stands for two instruments.
+12. A hint never changes what's counted, and no known name is closer than the ones behind the hints.
 
 ## Other rules
 - Names of recipes and instruments match whatever their case, extra spaces and invisible characters,
-  such as zero-width spaces and soft hyphens. The first spelling in the CSV file is the one that's
+  such as zero-width spaces and soft hyphens. The first spelling in the recipes is the one that's
   printed. A name with nothing visible, or with a control character or a direction mark, is refused.
+- An instrument in the names file is printed and ordered by its main name, as first spelled in that
+  file's `instrument` column.
 - Case follows Unicode's default rules, with nothing special for Turkish, so `KISKAÇ` isn't `Kıskaç`.
 - A tab in a name counts as a space. A line of the CSV file ends only at LF or CR LF. Any other CR is
   refused there, and Unicode's other line breaks count as spaces in a name. On the bench, any of
   Unicode's line breaks ends a line, including a CR by itself.
 - Invisible characters are ignored anywhere on the bench, even in a quantity.
 - A pack in an older format is refused, with a message that says to make it again.
-- Repeated rows of a recipe add up, and so do repeated lines on the bench.
+- Repeated rows of a recipe add up, and so do repeated lines on the bench, under any of an
+  instrument's names.
 - One instrument's quantity in one tray is from 1 to 4,294,967,295. Anything else is refused.
 - The CSV file's columns may be in any order and case. Other columns and blank rows are ignored.
   A repeat of one of the three columns is refused, and so is a row with too many or too few cells.
-- An instrument is rarer if fewer recipes use it, whatever their quantities.
-- An instrument on the bench that's in no recipe counts as a piece to remove, and is pointed out in
-  case it's misspelled. Names are never guessed.
-- A bench line that's a known instrument's whole name, such as `1 x 2 forceps`, is one of that
-  instrument. If it could also be a quantity of another known one, it's refused.
+- The names file follows the recipes' rules for columns, blank rows, cells and names. It may have
+  just a header, repeated rows, and rows whose two names match.
+- A names file in which a name would stand for two instruments is refused, at the first row that
+  clashes with an earlier one. That includes a chain, where one instrument's other name is another's
+  main name. If both of the row's cells clash, the message names the one under `instrument`.
+- If both files have mistakes, the one in the names file is reported.
+- An instrument is rarer if fewer recipes use it, whatever their quantities and names for it.
+- Every name in the recipes or the names file is a known name.
+- An unknown name on the bench counts as a piece to remove, and is pointed out in case it's
+  misspelled. It gets hints, but is never taken for one of them.
+- An instrument that's only in the names file is removed and ordered as unknown names are, by where
+  it first comes on the bench. Its line is `In no recipe: 2 x Bone saw`, with no hint. The summary of
+  `pack` doesn't count it.
+- Hints come from the known names that need the fewest edits: at most two, or one if the unknown name
+  has under five characters. An edit adds, drops or changes one character, so swapping two takes two.
+- A character is what a person sees as one, such as a letter with all its accents. They're counted
+  once case, extra spaces and invisible characters are set aside, so `ß` is two, like `SS`.
+- Each hinted instrument is printed once, by its main name, in order of name. After five, the rest
+  are only counted.
+- A bench line that's a whole known name, such as `1 x 2 forceps`, is one of that instrument. If it
+  could also be a quantity of another known name, it's refused, unless both readings are one piece of
+  the same instrument.
 - The recipes in a tie are listed by name. Removals come before additions, each rarest first.
-- An empty bench, a CSV file with no recipes, and a pack that would overwrite its CSV are refused.
+- An empty bench, a CSV file with no recipes, and a pack that would overwrite its recipes or its names
+  file are refused.
 - An output that's a link, or a name such as /dev/stdout, is judged by the file that it leads to. So
   `-o /dev/stdout >> notes.txt` is refused, if that file has notes in it.
 - A nonempty output that can't be read might not be a pack, so it's left alone, with exit code 3.
