@@ -3,6 +3,7 @@ part proofs/catalogs
 
 import csv
 import ./fields { BadLine, Name, Problem, Register, Spelling, total_of }
+import ./sheets
 import ./trays { Instrument, Item, Quantity, Tray, quantity_of }
 
 pub data Recipe { name: Spelling, tray: Tray }
@@ -153,80 +154,13 @@ fn Draft.catalog(self) -> Catalog {
   Catalog { instruments, recipes }
 }
 
-spec fn has_one_line_cells(text: [u8]) -> Bool {
-  every row in csv.table_of(text, ',') {
-    every cell in row { not cell.has('\n') and not cell.has('\r') }
-  }
-}
-
-// Like `reader.next`, but refuses a cell that spans lines. CSV allows one, but nothing can tell it
-// from two stray quotes with rows between them.
-fn next_line(edit reader: csv.Reader) -> Bool {
-  claim every text: List<u8> {
-    if succeeds and is_unbroken_so_far(old reader, text) {
-      is_unbroken_so_far(reader, text) and (result or has_one_line_cells(text))
-    }
-  }
-
-  has_row = reader.next() catch e {
-    // The reader only gets past a row's first line inside a cell, so that's the first mistake.
-    problem: Problem = if e.line > reader.line { :spans_lines } else { :bad_csv(e.kind) }
-    fail BadLine { line: reader.line, problem }
-  }
-
-  if reader.row.any(cell => cell.has('\n') or cell.has('\r')) {
-    fail BadLine { line: reader.line, problem: :spans_lines }
-  }
-
-  has_row
-}
-
-// Moves to the next row that isn't blank, and returns false if there's none.
-fn next_row(edit reader: csv.Reader) -> Bool {
-  claim every text: List<u8> {
-    if succeeds and is_unbroken_so_far(old reader, text) {
-      is_unbroken_so_far(reader, text) and (result or has_one_line_cells(text))
-    }
-  }
-
-  while next_line(edit reader) {
-    if not reader.row.all(cell => cell.is_blank()) { return true }
-  }
-
-  false
-}
-
-fn find_column(header: [Text], line: Int, name: Str) -> Size {
-  at = header.find(name) else fail BadLine { line, problem: :missing_column(name) }
-  if header[at + 1..].has(name) { fail BadLine { line, problem: :bad_csv(:duplicate_column) } }
-  at
-}
-
-// `csv.named_reader` would refuse a short blank row, and two ignored columns of the same name.
 fn read_rows(text: Str) -> Draft {
-  // No row can be hidden inside another's cell, even in the header or a blank row.
-  claim if succeeds { has_one_line_cells(csv.without_bom(text, true)) }
+  claim if succeeds { sheets.has_one_line_cells(csv.without_bom(text, true)) }
 
-  var reader = csv.reader(text, ','), draft = Draft {}
-  header: List<Text> = if next_row(edit reader) {
-    reader.row.map(name => name.trim().lower_ascii())
-  } else {
-    []
-  }
-
-  recipe = find_column(header, reader.line, "recipe")
-  instrument = find_column(header, reader.line, "instrument")
-  quantity = find_column(header, reader.line, "quantity")
-  while next_row(edit reader) {
-    row = reader.row
-    if row.size != header.size {
-      fail BadLine { line: reader.line, problem: :bad_csv(:wrong_cell_count) }
-    }
-
-    draft.add_row(row[recipe], row[instrument], row[quantity]) catch problem {
-      fail BadLine { line: reader.line, problem }
-    }
-  }
+  var draft = Draft {}
+  sheets.each_row(text, ["recipe", "instrument", "quantity"], ([recipe, instrument, quantity]) => {
+    draft.add_row(recipe, instrument, quantity)
+  })
 
   draft
 }

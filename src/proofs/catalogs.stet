@@ -47,10 +47,3 @@ proof fn use_count_is_kept(
       == draft.contents[..n].count(totals => totals.has(position))
   }
 }
-
-// Whether no cell that the reader has passed in `text` holds a line break.
-spec fn is_unbroken_so_far(reader: csv.Reader, text: [u8]) -> Bool {
-  reader.separator_byte() == ','
-    and not reader.is_exact()
-    and if has_one_line_cells(reader.remaining()) { has_one_line_cells(text) }
-}
