@@ -23,6 +23,7 @@ pub type Problem =
   | bad_quantity
   | too_many
   | ambiguous(Text)
+  | two_meanings(Text)
 
 pub data BadLine { line: Int, problem: Problem }
 
@@ -40,6 +41,7 @@ pub fn BadLine.message(self) -> Text {
     :too_many => "one instrument adds up to more than {max_quantity.with_commas()}"
     :ambiguous(line) => "this is one instrument's name, and a quantity of another. Write "
       + "\"1 x {line}\" for the first, or a line for each piece of the second"
+    :two_meanings(name) => "\"{name}\" would stand for two instruments"
   }
 
   "line {@line}: {reason}"
@@ -75,28 +77,41 @@ pub fn parse_name(typed: Str) -> Name {
   Name { key, text: Spelling.of(text) else fail Problem.control_character }
 }
 
-// Gives each different name a position, in the order in which they're first seen.
+// Gives each different thing a position, in the order in which they're first seen. `names` has
+// their main names, and `by_key` has those and any others.
 pub type Register {
   pub readonly names: List<Name> = [],
-  by_key: Map<Text, Size> = Map(),
+  pub readonly by_key: Map<Text, Size> = Map(),
   // Most rows repeat a spelling exactly, and this saves working out its key again.
   by_spelling: Map<Text, Size> = Map(),
 }
-  // No name has two positions.
+  // No name has two positions, so a main name is never another's other name.
   claim every at, name in @names { @by_key.get(name.key) == at }
-  claim every key, at in @by_key { at < @names.size and @names[at].key == key }
-  claim every typed, at in @by_spelling { at < @names.size and spells(typed, @names[at]) }
+  claim every _, at in @by_key { at < @names.size }
+  claim every typed, at in @by_spelling { leads_to(typed, at, @by_key) }
 
-// Whether this is one of the ways to type the name.
-pub spec fn spells(typed: Str, name: Name) -> Bool {
-  parse_name(typed) returns parsed and parsed.key == name.key
+// Whether this is one of the ways to type a name that has this position.
+pub spec fn leads_to(typed: Str, at: Int, by_key: Map<Text, Size>) -> Bool {
+  parse_name(typed) returns parsed and by_key.get(parsed.key) == at
+}
+
+pub spec fn Register.has_only_main_names(self) -> Bool {
+  every key, at in @by_key { @names[at].key == key }
+}
+
+// Whether the name has this position, and all the others have the ones that they had before.
+spec fn Register.has_gained(self, name: Name, position: Int, before: Register) -> Bool {
+  @by_key.get(name.key) == position
+    and (every key, at in before.by_key { @by_key.get(key) == at })
+    and every key, _ in @by_key { key == name.key or before.by_key.has(key) }
 }
 
 pub fn Register.new() -> Register { Register {} }
 
 // Returns the name's position, which is a new one only if its key is new.
 pub fn Register.add(edit self, name: Name) -> Size {
-  claim result < @names.size and @names[result].key == name.key
+  claim result < @names.size and @has_gained(name, result, old self)
+  claim (result == old @names.size) == not (old @by_key).has(name.key)
   claim @names == if result == old @names.size { old @names + [name] } else { old @names }
 
   position = @by_key.get_or_insert(name.key, @names.size)
@@ -104,14 +119,44 @@ pub fn Register.add(edit self, name: Name) -> Size {
   position
 }
 
+// Makes `other` a name for the thing whose main name is `main`, and adds that if it's new.
+pub fn Register.add_other_name(edit self, other: Name, main: Name) {
+  // It's refused just if either name already stands for something with another main name.
+  claim fails == any key, at in old @by_key {
+    (key == other.key or key == main.key) and (old @names)[at].key != main.key
+  }
+
+  claim if succeeds {
+    @by_key.get(other.key) is some(at) and @names[at].key == main.key
+  }
+
+  // No name ever changes its meaning or its spelling, and no third name gets a meaning.
+  claim every key, at in old @by_key { @by_key.get(key) == at }
+  claim @names == if (old @by_key).has(main.key) { old @names } else { old @names + [main] }
+  claim every key, _ in @by_key {
+    key == other.key or key == main.key or (old @by_key).has(key)
+  }
+
+  position = @add(main)
+  if @names[position].key != main.key { fail Problem.two_meanings(main.text) }
+  if @by_key.get_or_insert(other.key, position) != position {
+    fail Problem.two_meanings(other.text)
+  }
+}
+
 pub fn Register.position_of(edit self, typed: Str) -> Size {
   claim succeeds == (parse_name(typed) succeeds)
-  claim if succeeds { result < @names.size and spells(typed, @names[result]) }
+  claim if succeeds {
+    result < @names.size and @has_gained(parse_name(typed), result, old self)
+  }
+
   claim if succeeds and result == old @names.size {
     @names == old @names + [parse_name(typed)]
   } else {
     @names == old @names
   }
+
+  claim if (old self).has_only_main_names() { @has_only_main_names() }
 
   if @by_spelling.get(typed) is some(known) { return known }
   position = @add(parse_name(typed))
