@@ -8,8 +8,13 @@ import ./trays { Instrument, Item, Quantity, Tray, quantity_of }
 
 pub data Recipe { name: Spelling, tray: Tray }
 
+// The key of a main name or another, and the instrument that it stands for.
+pub data KnownName { key: Text, instrument: Instrument }
+
+// An instrument that's only in the names file is in no recipe, so it's rarer than all that are.
 pub type Catalog {
   pub readonly instruments: List<Name>,  // From the commonest, which is number 1, to the rarest.
+  pub readonly known: List<KnownName>,   // In order of key.
   pub readonly recipes: List<Recipe>,    // In order of name.
 }
   where every recipe in recipes {
@@ -17,10 +22,22 @@ pub type Catalog {
   }
   // No name has two numbers, or a bench and a recipe could disagree about the same instrument.
   claim @instruments.all_distinct(name => name.key)
+  claim are_names_for(@known, @instruments)
   // An instrument with a higher number is never in more recipes.
   claim every rarer in 1..=@instruments.size {
     every commoner in 1..rarer { use_count(@recipes, rarer) <= use_count(@recipes, commoner) }
   }
+
+// Whether each key is listed once, in order, and each main name stands for its own instrument.
+pub spec fn are_names_for(known: [KnownName], instruments: [Name]) -> Bool {
+  (every j in 0..known.size {
+    every i in 0..j { known[i].key.less(known[j].key) }
+  })
+    and (every name in known { name.instrument <= instruments.size })
+    and every at, main in instruments {
+      any name in known { name.key == main.key and name.instrument == at + 1 }
+    }
+}
 
 // How many of the recipes have the instrument, whatever their quantities.
 pub spec fn use_count(recipes: [Recipe], instrument: Int) -> Int {
@@ -29,13 +46,29 @@ pub spec fn use_count(recipes: [Recipe], instrument: Int) -> Int {
 
 pub fn Catalog.trays(self) -> List<Tray> { @recipes.map(recipe => recipe.tray) }
 
+// How many of the instruments are in a recipe. They have the lowest numbers.
+pub fn Catalog.used_count(self) -> Size {
+  claim result <= @instruments.size
+  claim every instrument in 1..=@instruments.size {
+    (instrument <= result) == (use_count(@recipes, instrument) > 0)
+  }
+
+  var rarest: Size = 0
+  for recipe in @recipes {
+    if recipe.tray.items.first() is some(item) { rarest = max(rarest, item.instrument) }
+  }
+
+  rarest
+}
+
 // The rows so far. `contents` has each recipe's quantities, by the positions in the registers.
 type Draft {
   recipes: Register = Register(),
-  instruments: Register = Register(),
+  instruments: Register,
   contents: List<Map<Size, Quantity>> = [],
 }
   claim @contents.size == @recipes.names.size
+  claim @recipes.has_only_main_names()
 
 fn Draft.add_row(edit self, recipe: Str, instrument: Str, quantity: Str) {
   at = @recipes.position_of(recipe)
@@ -114,6 +147,25 @@ fn renumbered(totals: Map<Size, Quantity>, numbers: [Instrument]) -> Tray {
   Tray(items)
 }
 
+fn known_names(register: Register, numbers: [Instrument]) -> List<KnownName> {
+  require numbers.size == register.names.size
+  claim every j in 0..result.size {
+    every i in 0..j { result[i].key.less(result[j].key) }
+  }
+
+  claim every name in result {
+    register.by_key.get(name.key) is some(position) and name.instrument == numbers[position]
+  }
+
+  claim every key, position in register.by_key {
+    any name in result { name.key == key and name.instrument == numbers[position] }
+  }
+
+  var known = register.by_key.map((key, at) => KnownName { key, instrument: numbers[at] })
+  known.sort_by(name => name.key[..])
+  known
+}
+
 // Whether a recipe has the name of the one at `at`, and the same quantity of each named instrument.
 spec fn Draft.is_kept_as(self, at: Int, recipe: Recipe, instruments: [Name]) -> Bool {
   @recipes.names.get(at) is some(name)
@@ -137,6 +189,14 @@ fn Draft.catalog(self) -> Catalog {
     any recipe in result.recipes { @is_kept_as(at, recipe, result.instruments) }
   }
 
+  // The known names are just those that were read, and each keeps its instrument.
+  claim every name in result.known { @instruments.by_key.has(name.key) }
+  claim every key, position in @instruments.by_key {
+    any name in result.known {
+      name.key == key and result.instruments[name.instrument - 1] == @instruments.names[position]
+    }
+  }
+
   order = @commonest_first()
   numbers = numbering(order)
   names = @recipes.names
@@ -151,13 +211,13 @@ fn Draft.catalog(self) -> Catalog {
   proof ordering_has_each_once(by_name)
   instruments = order.map(position => @instruments.names[position])
   prove every id, at in by_name { @is_kept_as(at, recipes[id], instruments) }
-  Catalog { instruments, recipes }
+  Catalog { instruments, known: known_names(@instruments, numbers), recipes }
 }
 
-fn read_rows(text: Str) -> Draft {
+fn read_rows(text: Str, take instruments: Register) -> Draft {
   claim if succeeds { sheets.has_one_line_cells(csv.without_bom(text, true)) }
 
-  var draft = Draft {}
+  var draft = Draft { instruments }
   sheets.each_row(text, ["recipe", "instrument", "quantity"], ([recipe, instrument, quantity]) => {
     draft.add_row(recipe, instrument, quantity)
   })
@@ -165,6 +225,7 @@ fn read_rows(text: Str) -> Draft {
   draft
 }
 
-pub fn parse(input: [u8]) -> Catalog fails BadLine {
-  read_rows(fields.decode_text(input)).catalog()
+// `instruments` has those of the names file.
+pub fn parse(input: [u8], take instruments: Register = Register()) -> Catalog fails BadLine {
+  read_rows(fields.decode_text(input), instruments).catalog()
 }

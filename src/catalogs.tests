@@ -1,3 +1,4 @@
+import ./aliases
 import ./piles { tray_of }
 
 const header = "recipe,instrument,quantity\n"
@@ -20,6 +21,25 @@ test "rows for the same recipe and instrument add up, wherever they are" {
   catalog = parse("{header}Minor,Clamp,1\nOther,Clamp,1\n MINOR ,clamp,2\n")
   expect catalog.recipes[0] == Recipe { name: "Minor", tray: tray_of([1, 1, 1]) }
   expect catalog.recipes.size == 2 and catalog.instruments.size == 1
+}
+
+const names = "name,instrument\nAwl,Saw\nRasp,Saw\nSnap,Clamp\n40117,Bone file\n"
+
+test "an instrument's names add up, within the limit" {
+  catalog = parse("{header}A,awl,1\nA,SAW,2\nA,Rasp,1\n", aliases.parse(names))
+  expect catalog.recipes == [Recipe { name: "A", tray: tray_of([1, 1, 1, 1]) }]
+  expect parse("{header}A,Saw,4294967295\nA,Awl,1", aliases.parse(names)) fails BadLine {
+    line: 3,
+    problem: :too_many,
+  }
+}
+
+test "rarity goes by all of an instrument's names, and ties by its main name" {
+  rows = "A,Awl,1\nB,Rasp,1\nA,Probe,1\nB,Probe,1\nA,Snap,1\nA,clamp,1\nB,Hook,1\n"
+  catalog = parse(header + rows, aliases.parse(names))
+  expect catalog.instruments.map(name => name.text)
+    == ["Probe", "Saw", "Clamp", "Hook", "Bone file"]
+  expect catalog.used_count() == 4
 }
 
 test "a spreadsheet's export is read" {

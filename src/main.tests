@@ -274,7 +274,7 @@ test "pack replaces a file just if it's empty or find takes it for a pack" (
 
 test "an empty file, a damaged pack and another version's pack are replaced" with scenarios {
   with_demo_pack(() => {
-    for contents in ["", "TRAYS", "TRAYS\u{2}damaged", "TRAYS\u{1}made by an older version"] {
+    for contents in ["", "TRAYS", "TRAYS\u{3}damaged", "TRAYS\u{2}made by an older version"] {
       write_file("out", contents)
       expect run_command("pack recipes.csv -o out").exit_code == 0
       expect read_file_bytes("out") == read_file_bytes("trays")

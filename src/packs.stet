@@ -2,8 +2,9 @@
 //
 //   "TRAYS"   and then a byte for the format's version
 //   varint    the most differences that the index allows for
-//   table     the instruments' names, from the commonest to the rarest
-//   table     the instruments again, sorted by their names' keys: a number, and then the key
+//   varint    how many of the instruments are in a recipe
+//   table     the instruments' main names, from the commonest to the rarest
+//   table     every known name, sorted by its key: its instrument's number, and then the key
 //   table     the recipes, sorted by name: the name's size, the name, and then for each item, how
 //             far its instrument's number is below the one before, and its quantity
 //   table     the index, with a row for each key: for each posting, its recipe and its place
@@ -16,14 +17,14 @@ part proofs/packs
 import crc
 import cursor { Cursor }
 import leb128
-import ./catalogs { Catalog, Recipe, use_count }
+import ./catalogs { Catalog, KnownName, Recipe, are_names_for, use_count }
 import ./fields { Name, Spelling }
 import ./prefix { Key, PieceCount, Place, Posting, RecipeId, is_indexed }
 import ./tables { Table }
 import ./trays { Instrument, Item, Quantity, Tray }
 
 pub const magic = "TRAYS"  // Any file that starts with this is taken for a pack.
-const version: u8 = 2
+const version: u8 = 3
 const checksum_size = 4
 
 pub table Unreadable | message: Str {
@@ -34,6 +35,7 @@ pub table Unreadable | message: Str {
 
 pub type Pack {
   pub readonly limit: Size,
+  pub readonly used_count: Size,  // Instruments with higher numbers are in no recipe.
   names: Table,
   numbers: Table,
   recipes: Table,
@@ -43,19 +45,27 @@ pub type Pack {
 // What goes in a pack, with each table as its rows.
 data Contents {
   limit: Size,
+  used_count: Size,
   names: List<List<u8>>,
   numbers: List<List<u8>>,
   recipes: List<List<u8>>,
   index: List<List<u8>>,
 }
 
-// Whether the pack gives back these instruments, by number and by name.
+// Whether the pack gives back these instruments, by number and by main name, and can look up any
+// name.
 pub spec fn Pack.has_instruments(self, names: [Name]) -> Bool {
   @instrument_count() == names.size
     and (every at, name in names { @instrument_name(at + 1) returns text and text == name.text })
-    and every name: Name {
-      @find_instrument(name) returns found and is_number_of(found, name, names)
-    }
+    and (every at, name in names { @find_instrument(name) returns found and found == at + 1 })
+    and every name: Name { @find_instrument(name) returns _ }
+}
+
+// Whether the pack knows these names and no others.
+pub spec fn Pack.has_known_names(self, known: [KnownName]) -> Bool {
+  every name: Name {
+    @find_instrument(name) returns found and is_number_of(found, name, known)
+  }
 }
 
 pub spec fn Pack.has_recipes(self, recipes: [Recipe]) -> Bool {
@@ -72,41 +82,26 @@ pub fn encode(catalog: Catalog, limit: Size) -> List<u8> {
   // Whatever is packed can be opened, and reads back exactly.
   claim open(result) returns pack
     and pack.limit == limit
+    and pack.used_count == catalog.used_count()
     and pack.has_instruments(catalog.instruments)
+    and pack.has_known_names(catalog.known)
     and pack.has_recipes(catalog.recipes)
     and pack.has_index(index_of(catalog, limit))
 
   names = catalog.instruments
-  order = key_order(names)
   index = index_of(catalog, limit)
   contents = Contents {
     limit,
+    used_count: catalog.used_count(),
     names: names.map(name => copy name.text.bytes),
-    numbers: order.map(at => encode_number(at + 1, names[at])),
+    numbers: catalog.known.map(name => encode_number(name)),
     recipes: catalog.recipes.map(recipe => encode_recipe(recipe, names.size)),
     index: index.map(postings => encode_postings(postings)),
   }
 
   file = write(contents)
-  proof rows_decode(open(file), contents, catalog, order, index)
+  proof rows_decode(open(file), contents, catalog, index)
   file
-}
-
-// Whether these are the positions of all the names, in the order of their keys.
-spec fn is_key_order(order: [Size], names: [Name]) -> Bool {
-  (every at in order { at < names.size })
-    and (every at in 0..names.size {
-      any listed in order { listed == at }
-    })
-    and every j in 0..order.size {
-      every i in 0..j { not names[order[j]].key.less(names[order[i]].key) }
-    }
-}
-
-fn key_order(names: [Name]) -> List<Size> {
-  claim is_key_order(result, names)
-
-  List.filled_by(names.size, at => Size(at)).sorted_by(at => names[at].key[..])
 }
 
 pub fn index_of(catalog: Catalog, limit: Size) -> List<List<Posting>> {
@@ -145,6 +140,7 @@ pub proof fn rarest_are_indexed(
 
 spec fn body_bytes(contents: Contents) -> [u8] {
   varint(contents.limit)
+    + varint(contents.used_count)
     + tables.encoding(contents.names)
     + tables.encoding(contents.numbers)
     + tables.encoding(contents.recipes)
@@ -167,6 +163,7 @@ fn write(contents: Contents) -> List<u8> {
   var out = copy magic.bytes
   out.push(version)
   put_number(edit out, contents.limit)
+  put_number(edit out, contents.used_count)
   tables.write(edit out, contents.names)
   tables.write(edit out, contents.numbers)
   tables.write(edit out, contents.recipes)
@@ -184,13 +181,13 @@ fn put_number(edit out: List<u8>, number: Int) {
   leb128.put(edit out, u64(number))
 }
 
-spec fn number_row(instrument: Int, name: Name) -> [u8] { varint(instrument) + name.key.bytes }
+spec fn number_row(name: KnownName) -> [u8] { varint(name.instrument) + name.key.bytes }
 
-fn encode_number(instrument: Instrument, name: Name) -> List<u8> {
-  claim result == number_row(instrument, name)
+fn encode_number(name: KnownName) -> List<u8> {
+  claim result == number_row(name)
 
   var row = List<u8>()
-  put_number(edit row, instrument)
+  put_number(edit row, name.instrument)
   row.extend(name.key)
   row
 }
@@ -267,12 +264,13 @@ fn read_body(body: [u8]) -> Pack {
 
   var input = cursor.new(body)
   limit = input.varint_size()
+  used_count = input.varint_size()
   names = tables.read(edit input)
   numbers = tables.read(edit input)
   recipes = tables.read(edit input)
   index = tables.read(edit input)
   if not input.is_at_end() { fail Unreadable.damaged }
-  Pack { limit, names, numbers, recipes, index }
+  Pack { limit, used_count, names, numbers, recipes, index }
 }
 
 pub fn Pack.instrument_count(self) -> Size { @names.size() }
@@ -283,37 +281,35 @@ pub fn Pack.instrument_name(self, instrument: Instrument) -> Text fails Unreadab
   read_name(@names.row(instrument - 1) else fail :damaged)
 }
 
-spec fn Pack.lists_keys(self, names: [Name], order: [Size]) -> Bool {
-  is_key_order(order, names)
+spec fn Pack.lists_keys(self, known: [KnownName], names: [Name]) -> Bool {
+  are_names_for(known, names)
     and @instrument_count() == names.size
-    and @numbers.size() == order.size
-    and every rank, at in order {
-      @numbers.row(rank) is some(row) and row == number_row(at + 1, names[at])
-    }
+    and @numbers.size() == known.size
+    and every rank, name in known { @numbers.row(rank) is some(row) and row == number_row(name) }
 }
 
-// Whether `found` is the number of an instrument of that name, or none if there isn't one.
-pub spec fn is_number_of(found: Instrument?, name: Name, instruments: [Name]) -> Bool {
+// Whether `found` is the instrument that the name stands for, or none if it isn't a known name.
+pub spec fn is_number_of(found: Instrument?, name: Name, known: [KnownName]) -> Bool {
   match found {
-    some(number) => number <= instruments.size and instruments[number - 1].key == name.key
-    none => every known in instruments { known.key != name.key }
+    some(number) => any listed in known { listed.key == name.key and listed.instrument == number }
+    none => every listed in known { listed.key != name.key }
   }
 }
 
-// Returns none if no recipe has an instrument of that name.
+// Finds an instrument by any of its names.
 pub fn Pack.find_instrument(self, name: Name) -> Instrument? fails Unreadable {
   claim never panics
   claim terminates
   claim if succeeds and result is some(found) { found <= @instrument_count() }
-  claim every names: List<Name>, order: List<Size> {
-    if @lists_keys(names, order) { succeeds and is_number_of(result, name, names) }
+  claim every known: List<KnownName>, names: List<Name> {
+    if @lists_keys(known, names) { succeeds and is_number_of(result, name, known) }
   }
 
   var low: Size = 0, high = @numbers.size()
   while low < high {
-    invariant every names: List<Name>, order: List<Size> {
-      if @lists_keys(names, order) {
-        every rank, at in order { names[at].key != name.key or low <= rank < high }
+    invariant every known: List<KnownName>, names: List<Name> {
+      if @lists_keys(known, names) {
+        every rank, listed in known { listed.key != name.key or low <= rank < high }
       }
     }
 
@@ -369,7 +365,7 @@ fn decode_recipe(bytes: [u8], instrument_count: Size) -> Recipe fails Unreadable
   Recipe { name, tray: Tray { items } }
 }
 
-// An instrument that's in no recipe has a number above all of the pack's, and no postings.
+// What's on the bench and in no recipe has a number above all of the pack's, and no postings.
 pub fn Pack.postings(self, key: Key) -> List<Posting> fails Unreadable {
   if key > @instrument_count() { return [] }
   decode_postings(@index.row(key) else fail :damaged)

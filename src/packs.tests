@@ -1,14 +1,19 @@
+import ./aliases
 import ./piles { Limit, Pile, csv_of }
 
+fn other_names(pile: Pile) -> fields.Register {
+  aliases.parse("name,instrument\n" + pile.map(piece => "Part {piece},Tool {piece}\n").join(""))
+}
+
 fn sample() -> List<u8> {
-  encode(catalogs.parse(csv_of([[1, 2, 2], [1], [3, 4, 5, 1]])), 2)
+  encode(catalogs.parse(csv_of([[1, 2, 2], [1], [3, 4, 5, 1]]), other_names([1, 6])), 2)
 }
 
 test "the format, worked by hand" {
   file = encode(catalogs.parse("recipe,instrument,quantity\nR,B,2\nR,A,3\n"), 1)
   expect file[..file.size - checksum_size] == concat([
     magic,
-    [version, 1],
+    [version, 1, 2],
     [1, 3, 0, 1, 2, 2, 'A', 'B'],
     [1, 3, 0, 2, 4, 4, 1, 'a', 2, 'b'],
     [1, 2, 0, 6, 6, 1, 'R', 1, 2, 1, 3],
@@ -16,11 +21,29 @@ test "the format, worked by hand" {
   ])
 }
 
+test "the format with other names, and an instrument in no recipe, worked by hand" {
+  names = aliases.parse("name,instrument\nA,B\nD,C\n")
+  file = encode(catalogs.parse("recipe,instrument,quantity\nR,A,3\n", names), 1)
+  expect file[..file.size - checksum_size] == concat([
+    magic,
+    [version, 1, 1],
+    [1, 3, 0, 1, 2, 2, 'B', 'C'],
+    [1, 5, 0, 2, 4, 6, 8, 8, 1, 'a', 1, 'b', 2, 'c', 2, 'd'],
+    [1, 2, 0, 4, 4, 1, 'R', 2, 3],
+    [1, 4, 0, 0, 3, 3, 3, 0, 0, 3],
+  ])
+}
+
 fn expect_round_trip(catalog: Catalog, limit: Size) {
   file = encode(catalog, limit)
   pack = open(file)
   expect pack.limit == limit and pack.recipe_count() == catalog.recipes.size
+  expect pack.used_count == catalog.used_count()
   for id, recipe in catalog.recipes { expect pack.recipe(id) == recipe }
+  for name in catalog.known {
+    expect pack.find_instrument(fields.parse_name(name.key)) == name.instrument
+  }
+
   for at, name in catalog.instruments {
     expect pack.instrument_name(at + 1) == name.text
     expect pack.find_instrument(name) == at + 1
@@ -33,8 +56,12 @@ fn expect_round_trip(catalog: Catalog, limit: Size) {
   expect pack.postings(index.size) == []
 }
 
-test "a pack gives back its names, recipes and index" (recipes: List<Pile>, limit: Size) {
-  expect_round_trip(catalogs.parse(csv_of(recipes)), limit)
+test "a pack gives back its names, recipes and index" (
+  recipes: List<Pile>,
+  renamed: Pile,
+  limit: Size,
+) {
+  expect_round_trip(catalogs.parse(csv_of(recipes), other_names(renamed)), limit)
 }
 
 // `encode`'s claim covers the packs that it returns. This shows that it returns one at the
@@ -80,7 +107,7 @@ test "a pack that's cut short, or has any bit flipped, is refused" {
 
 test "a refusal says why" {
   expect open("recipe,instrument,quantity\n") fails :not_a_pack
-  expect open(each("TRAYS\u{1}....", "TRAYS\u{3}....")) fails :other_version
+  expect open(each("TRAYS\u{1}....", "TRAYS\u{2}....", "TRAYS\u{4}....")) fails :other_version
   expect open(sample() + [0]) fails :damaged
 }
 
