@@ -10,7 +10,8 @@ const digits = ascii_set("0123456789")
 const line_breaks = ["\r\n", "\r", "\u{b}", "\u{c}", "\u{85}", "\u{2028}", "\u{2029}"]
 
 // Instruments that are in no recipe are the rarest of all, so they're numbered after the pack's.
-// `unknown` has their names, in that order.
+// `unknown` has their names, in that order. One that's only in the names file goes there too, by
+// its main name.
 pub data Bench { tray: Tray, unknown: List<Name> }
 
 data Line { quantity: Quantity, name: Name }
@@ -42,7 +43,7 @@ fn parse_line(pack: Pack, typed: Str) -> Line {
     succeeds and result == Line { quantity: 1, name: tidy }
   }
 
-  // "2 x Probe" is two pieces, unless it's the whole name of one of the pack's instruments.
+  // "2 x Probe" is two pieces, unless all of it is a known name.
   claim every count: Quantity, after_x: Text {
     if fields.parse_name(typed) returns tidy
         and tidy.text == "{count} x {after_x}"
@@ -58,22 +59,30 @@ fn parse_line(pack: Pack, typed: Str) -> Line {
   name = fields.parse_name(rest)
 
   // Some names look as if they had a quantity, such as "1 x 2 toothed forceps".
-  if pack.find_instrument(whole) is none {
-    return Line { quantity: fields.parse_quantity(quantity), name }
+  instrument = pack.find_instrument(whole)
+    else return Line { quantity: fields.parse_quantity(quantity), name }
+
+  // If "1 x 2 Adson" and "2 Adson" are names for one instrument, the two readings agree.
+  if pack.find_instrument(name) is some(counted)
+      and (counted != instrument or quantity.parse_digits(10) != 1) {
+    fail Problem.ambiguous(whole.text)
   }
 
-  if pack.find_instrument(name) is not none { fail Problem.ambiguous(whole.text) }
   single
 }
 
 spec fn filled(lines: [Str]) -> [Str] { lines.filter(line => not line.is_blank()) }
 
-// Whether this is the pack's number for the name, or else the one that it has in `unknown`.
+// Whether this is the pack's number for an instrument that's in a recipe, or else the one that it
+// has in `unknown`. A known name only matters for which instrument it finds.
 spec fn is_number_for(instrument: Int, name: Name, pack: Pack, unknown: [Name]) -> Bool {
+  listed = unknown.get(instrument - pack.instrument_count() - 1)
   pack.find_instrument(name) returns found and match found {
-    some(known) => instrument == known
-    none =>
-      unknown.get(instrument - pack.instrument_count() - 1) is some(other) and other.key == name.key
+    some(known) if known <= pack.used_count => instrument == known
+    some(known) => pack.instrument_name(known) returns text
+      and listed is some(other)
+      and other.key == Name(text).key
+    none => listed is some(other) and other.key == name.key
   }
 }
 
@@ -98,6 +107,8 @@ pub spec fn Bench.is_total_of(self, lines: [Str], pack: Pack) -> Bool {
 }
 
 fn parse_item(pack: Pack, typed: Str, edit unknown: Register) -> Item {
+  proved require unknown.has_only_main_names()
+  claim unknown.has_only_main_names()
   claim every names: List<Name> {
     if pack.has_instruments(names) { never fails Unreadable }
   }
@@ -109,8 +120,13 @@ fn parse_item(pack: Pack, typed: Str, edit unknown: Register) -> Item {
   }
 
   line = parse_line(pack, typed)
-  instrument =
-    pack.find_instrument(line.name) else (pack.instrument_count() + 1 + unknown.add(line.name))
+  first_unknown = pack.instrument_count() + 1
+  instrument = match pack.find_instrument(line.name) {
+    some(known) if known <= pack.used_count => known
+    some(known) => first_unknown + unknown.add(Name(pack.instrument_name(known)))
+    none => first_unknown + unknown.add(line.name)
+  }
+
   Item { instrument, quantity: line.quantity }
 }
 
@@ -147,6 +163,7 @@ fn parse_lines(pack: Pack, lines: [Str]) -> Bench {
   var totals = Map<Size, Quantity>(), unknown = Register()
   spec var seen = List<Item>()
   for at, typed in lines {
+    invariant unknown.has_only_main_names()
     invariant are_items_for(seen, filled(lines[..at]), pack, unknown.names)
     invariant every instrument: Size {
       total_of(totals, instrument) == quantity_of(seen, instrument)
@@ -205,7 +222,7 @@ pub fn parse(pack: Pack, input: [u8]) -> Bench {
   parse_lines(pack, plain_text(input).lines())
 }
 
-// Returns the name that was typed for an instrument, if it's in no recipe.
-pub fn Bench.unknown_name(self, pack: Pack, instrument: Instrument) -> Text? {
-  @unknown.get(instrument - pack.instrument_count() - 1)?.text
+// Returns an instrument's name, if it's in no recipe.
+pub fn Bench.unknown_name(self, pack: Pack, instrument: Instrument) -> read Name? {
+  @unknown.get(instrument - pack.instrument_count() - 1)
 }

@@ -1,3 +1,4 @@
+import ./aliases
 import ./catalogs
 
 const recipes = """
@@ -8,13 +9,13 @@ const recipes = """
   Minor,2 x 3 handle,1
   """
 
-// Returns what the bench was taken to hold, rarest first, with a ? after an unknown name.
-fn understood(typed: [u8]) -> List<(Int, Text)> {
-  file = packs.encode(catalogs.parse(recipes), 2)
+// Returns what the bench was taken to hold, rarest first, with a ? after what's in no recipe.
+fn understood(typed: [u8], names: Str = "") -> List<(Int, Text)> {
+  file = packs.encode(catalogs.parse(recipes, aliases.parse("name,instrument\n{names}")), 2)
   pack = packs.open(file)
   bench = parse(pack, typed)
   bench.tray.items.map(item => match bench.unknown_name(pack, item.instrument) {
-    some(name) => (Int(item.quantity), "{name}?")
+    some(name) => (Int(item.quantity), "{name.text}?")
     none => (Int(item.quantity), pack.instrument_name(item.instrument))
   })
 }
@@ -74,6 +75,31 @@ test "a line with two meanings is refused, and each can be written another way" 
   expect understood("2 x 3 handle") fails BadLine { line: 1, problem: :ambiguous(_) }
   expect understood("1 x 2 x 3 handle") == [(1, "2 x 3 handle")]
   expect understood("3 handle\n3 handle") == [(2, "3 handle")]
+}
+
+test "an instrument's names add up, within the limit, whether or not it's in a recipe" {
+  names = "Snap,Kelly clamp\n40117,Bone saw\n"
+  expect understood("Spork\n40117\n2 x snap\nLadle\nKelly clamp\nBONE SAW", names)
+    == [(1, "Ladle?"), (2, "Bone saw?"), (1, "Spork?"), (3, "Kelly clamp")]
+  expect understood(
+    each("Snap\n4294967295 x Kelly clamp", "40117\n4294967295 x Bone saw"),
+    names,
+  ) fails BadLine { line: 2, problem: :too_many }
+}
+
+test "a name in the names file is known, for telling a name from a quantity" {
+  names = "4 x 4,Gauze\n2 x Snap,Pair\nSnap,Kelly clamp\n"
+  expect understood("4 x 4", names) == [(1, "Gauze?")]
+  expect understood("2 x Snap", names) fails BadLine { line: 1, problem: :ambiguous(_) }
+}
+
+test "two readings as the same instrument are refused only if their quantities differ" {
+  names = "Adson,Kelly clamp\n1 x Adson,Kelly clamp\n2 x Adson,Kelly clamp\n2 forceps,Saw\n"
+  expect understood("1 x Adson", names) == [(1, "Kelly clamp")]
+  expect understood(each("2 x Adson", "1 x 2 forceps"), names) fails BadLine {
+    line: 1,
+    problem: :ambiguous(_),
+  }
 }
 
 test "a mistake is reported by its line" {

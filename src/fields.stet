@@ -12,6 +12,7 @@ pub fn is_printable(text: Str) -> Bool {
 
 // Two names mean the same thing if their keys are equal. `text` is the spelling to print.
 pub type Name { pub readonly text: Spelling, pub readonly key: Text }
+  claim key_of(@text) returns _ and key_of(@text) == @key
 
 pub type Problem =
   | not_utf8
@@ -68,13 +69,24 @@ pub fn visible(text: Str) -> Text {
   kept
 }
 
+// Packs store the keys, so a change to them needs a new `packs.version`.
+fn key_of(text: Str) -> Text { unicode.name_key(visible(text)) }
+
+// The spelling has to be another name's, so that its spaces are already tidy.
+pub fn Name.new(take text: Spelling) -> Name {
+  claim every name: Name {
+    if name.text == old text { result == name }
+  }
+
+  Name { key: key_of(text), text }
+}
+
 // Case, extra spaces and invisible characters make no difference. A name that couldn't be printed
-// as it is, is refused. Packs store the keys, so a change to them needs a new `packs.version`.
+// as it is, is refused.
 pub fn parse_name(typed: Str) -> Name {
   text = unicode.words(typed).filter(word => not visible(word).is_empty()).join(" ")
   if text.is_empty() { fail Problem.blank_name }
-  key = unicode.name_key(visible(text))
-  Name { key, text: Spelling.of(text) else fail Problem.control_character }
+  Name(Spelling.of(text) else fail Problem.control_character)
 }
 
 // Gives each different thing a position, in the order in which they're first seen. `names` has

@@ -2,9 +2,10 @@
 import cli
 import io
 import system
+import ./aliases
 import ./benches
 import ./catalogs
-import ./fields { BadLine }
+import ./fields { BadLine, Register }
 import ./packs { Unreadable }
 import ./report
 import ./search
@@ -16,6 +17,7 @@ type Command =
 
 data PackOptions {
   out: cli.File,          // where to write the pack
+  names: cli.File?,       // a CSV of instruments' other names
   differences: Size = 6,  // how many pieces to add or remove the index allows for
 }
 
@@ -24,7 +26,11 @@ data FindOptions {
 }
 
 Command is cli.Cli
-PackOptions is cli.Cli { out as "-o --out PACK", differences as "-d --differences N" }
+
+PackOptions is cli.Cli {
+  out as "-o --out PACK", names as "--names NAMES", differences as "-d --differences N"
+}
+
 FindOptions is cli.Cli { differences as "-d --differences N" }
 
 type Failure = bad_input(Text) | write_failed(Text)
@@ -64,6 +70,19 @@ fn may_overwrite(path: Path) -> Bool {
   io.open(path).read_exact(0, packs.magic.size) is some(start) and start == packs.magic.bytes
 }
 
+fn read_names(file: cli.File?) -> Register {
+  names = file else return Register()
+  aliases.parse(read_file(names)) catch BadLine(mistake) {
+    fail Failure.bad_input("{names.text()}: {mistake.message()}")
+  }
+}
+
+fn protect_input(input: cli.File, out: cli.File) {
+  if io.is_same_file(input.path(), out.path()) {
+    fail Failure.bad_input("the pack would overwrite {input.text()}")
+  }
+}
+
 fn pack_recipes(recipes: cli.File, options: PackOptions) -> u8 {
   // The pack may be going to /dev/stdout, where anything else that's printed would damage it.
   claim never uses Stdout
@@ -72,7 +91,8 @@ fn pack_recipes(recipes: cli.File, options: PackOptions) -> u8 {
   // A refusal leaves every file as it was.
   claim if fails Failure.bad_input(_) { io.save never called }
 
-  catalog = catalogs.parse(read_file(recipes)) catch BadLine(mistake) {
+  instruments = read_names(options.names)
+  catalog = catalogs.parse(read_file(recipes), instruments) catch BadLine(mistake) {
     fail Failure.bad_input("{recipes.text()}: {mistake.message()}")
   }
 
@@ -83,10 +103,8 @@ fn pack_recipes(recipes: cli.File, options: PackOptions) -> u8 {
   // Encoding comes first, to leave the output less time to change between its check and the save.
   pack = packs.encode(catalog, options.differences)
   {
-    if io.is_same_file(recipes.path(), options.out.path()) {
-      fail Failure.bad_input("the pack would overwrite {recipes.text()}")
-    }
-
+    protect_input(recipes, options.out)
+    if options.names is some(names) { protect_input(names, options.out) }
     if not may_overwrite(options.out.path()) {
       reason = "it isn't a pack, so it wasn't replaced. Remove it or choose another name"
       fail Failure.bad_input("{options.out.text()}: {reason}")
@@ -98,7 +116,7 @@ fn pack_recipes(recipes: cli.File, options: PackOptions) -> u8 {
   }
 
   recipe_count = catalog.recipes.size.with_noun("recipe")
-  instrument_count = catalog.instruments.size.with_noun("instrument")
+  instrument_count = catalog.used_count().with_noun("instrument")
   limit = options.differences.with_noun("difference")
   io.print_error("Packed {recipe_count} and {instrument_count}, indexed for up to {limit}.")
   0

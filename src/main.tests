@@ -337,3 +337,122 @@ test "8 x 8 gauze that's in no recipe is eight pieces, and 1 x 8 x 8 gauze is on
       == CommandResult { stdout: eight }
   })
 }
+
+const mixed_recipes = """
+  recipe,instrument,quantity
+  Suture (Ward),Needle holder,1
+  Suture (Ward),mosquito clamp,4
+  Suture (Ward),Mayo scissors,1
+  Suture (ER),Needle driver,1
+  Suture (ER),Snap,3
+  Suture (ER),Mosquito clamp,1
+  Suture (ER),Mayo scissors,1
+  Biopsy,Needle holder,1
+  Biopsy,Snap,2
+  Biopsy,Skin hook,1
+  Biopsy,Adson forceps,1
+  Dilation,Hegar 3,1
+  Dilation,Hegar 4,1
+  Dilation,Hegar 5,1
+  Dilation,Hegar 6,1
+  Dilation,Hegar 7,1
+  Dilation,Hegar 8,1
+  Dilation,Hegar 9,1
+
+  """
+
+const other_names = """
+  Instrument,Name,maker
+  Mosquito clamp,Snap,
+  Mosquito clamp,SU2702,Acme
+  Mosquito clamp,SU2703,Acme
+
+  MOSQUITO CLAMP,snap,
+  Needle holder,Needle driver,
+  Adson forceps,1 x 2 Adson,
+  Bone saw,40117,Acme
+  Bone saw,bone saw,
+
+  """
+
+fn with_named_pack(scene: fn()) {
+  with_tool(() => {
+    write_file("recipes.csv", mixed_recipes)
+    write_file("names.csv", other_names)
+    expect run_command("pack recipes.csv -o trays --names names.csv") == CommandResult {
+      stderr: "Packed 4 recipes and 12 instruments, indexed for up to 6 differences.\n",
+    }
+
+    scenarios.remove_file("names.csv")  // `find` needs only the pack.
+    scene()
+  })
+}
+
+test "a name for two instruments is refused, and the old pack stays" with scenarios {
+  twice = "name,instrument\nSnap,Mosquito clamp\nSU2702,Mosquito clamp\n"
+    + "SNAP,Kelly clamp\nSU2702,Skin hook\n"
+  with_named_pack(() => {
+    write_file("twice.csv", twice)
+    write_file("chain.csv", "name,instrument\nHemostat,Snap\nSnap,Mosquito clamp\n")
+    before = all_files()
+    expect run_command("pack recipes.csv -o trays --names twice.csv")
+      == refusal(`twice.csv: line 4: "SNAP" would stand for two instruments`)
+    expect run_command("pack recipes.csv -o trays --names chain.csv")
+      == refusal(`chain.csv: line 3: "Snap" would stand for two instruments`)
+    expect run_command("pack recipes.csv -o trays --names lost.csv")
+      == refusal("lost.csv: no such file or folder")
+    expect all_files() == before
+  })
+}
+
+test "pack doesn't overwrite its names file, even if that starts like a pack" with scenarios {
+  text = each("name,instrument\n", "TRAYS,name,instrument\n")
+  with_tool(() => {
+    write_file("n.csv", text)
+    expect run_command("pack recipes.csv -o ./n.csv --names n.csv")
+      == refusal("the pack would overwrite n.csv")
+    expect scenarios.read_file("n.csv") == text
+  })
+}
+
+test "any of an instrument's names will do, in recipes and on the bench" with scenarios {
+  bench = "Needle driver\n2 x snap\nSU2702\nMosquito clamp\nMayo scissors\n"
+  expected = """
+    On the bench: 6 pieces
+
+    TIE: 2 recipes match exactly
+      Suture (ER)
+      Suture (Ward)
+
+    5 differences
+      Biopsy
+        remove 1 x Mayo scissors
+        remove 2 x Mosquito clamp
+        add    1 x Skin hook
+        add    1 x Adson forceps
+
+    Checked 3 of 4 recipes, and found 3 within 6 differences.
+
+    """
+  with_named_pack(() => {
+    expect run_command("find trays", input: bench) == CommandResult { stdout: expected }
+  })
+}
+
+test "an instrument that's only in the names file is removed, by its main name" with scenarios {
+  bench = "Needle holder\nSU2702\nSU2703\n1 x 2 Adson\nSkin hook\n40117\nBONE SAW\n"
+  expected = """
+    On the bench: 7 pieces
+    In no recipe: 2 x Bone saw
+
+    2 differences
+      Biopsy
+        remove 2 x Bone saw
+
+    Checked 1 of 4 recipes, and found 1 within 2 differences.
+
+    """
+  with_named_pack(() => {
+    expect run_command("find trays -d 2", input: bench) == CommandResult { stdout: expected }
+  })
+}

@@ -277,7 +277,7 @@ pub fn Pack.instrument_count(self) -> Size { @names.size() }
 
 pub fn Pack.recipe_count(self) -> Size { @recipes.size() }
 
-pub fn Pack.instrument_name(self, instrument: Instrument) -> Text fails Unreadable {
+pub fn Pack.instrument_name(self, instrument: Instrument) -> Spelling fails Unreadable {
   read_name(@names.row(instrument - 1) else fail :damaged)
 }
 

@@ -94,11 +94,18 @@ pub fn write(pack: Pack, bench: Bench, limit: Size, findings: Findings) -> Text 
 }
 
 fn opening(pack: Pack, bench: Bench) -> Text {
+  claim every names: List<Name> {
+    if pack.has_instruments(names) { succeeds }
+  }
+
   pieces = bench.tray.piece_count().with_noun("piece")
   var out = "On the bench: {pieces}\n"
   for item in reverse bench.tray.items {
-    if bench.unknown_name(pack, item.instrument) is some(name) {
-      out.add("In no recipe, so check the spelling: {item.quantity} x {name}\n")
+    name = bench.unknown_name(pack, item.instrument) else continue
+    if pack.find_instrument(name) is none {
+      out.add("In no recipe, so check the spelling: {item.quantity} x {name.text}\n")
+    } else {
+      out.add("In no recipe: {item.quantity} x {name.text}\n")
     }
   }
 
@@ -152,7 +159,8 @@ fn put_changes(edit out: Text, pack: Pack, bench: Bench, action: Str, items: [It
   }
 
   for item in items {
-    name = bench.unknown_name(pack, item.instrument) else pack.instrument_name(item.instrument)
+    name =
+      bench.unknown_name(pack, item.instrument)?.text else pack.instrument_name(item.instrument)
     out.add("    {action} {item.quantity} x {name}\n")
   }
 }
