@@ -144,7 +144,10 @@ test "pack and find agree with the model, whichever of them sets the limit" (
   close = ward.close_kits(limit).size
   with_tool(() => {
     write_file("ward.csv", ward.csv())
-    expect run_command("pack ward.csv -o trays -d {packed_for * ward.scale.factor}").exit_code == 0
+    write_file("names.csv", ward.names_csv())
+    names = if ward.names.is_empty() { "" } else { " --names names.csv" }
+    packed = run_command("pack ward.csv -o trays -d {packed_for * ward.scale.factor}{names}")
+    expect packed.exit_code == 0
     found = run_command("find trays{option}", input: ward.bench())
     checked = found.stdout.cut_text("Checked ").1?.words().first()?.to_int()
       else panic("no count was printed")

@@ -1,3 +1,4 @@
+import ./aliases
 import ./catalogs
 import ./piles { Limit, Piece, Pile, bench_of, csv_of, plain_differences }
 import ./wards { Ward }
@@ -54,7 +55,7 @@ test "the whole report is the model's, however names and quantities are typed" (
   allowed: Limit,
 ) {
   limit = allowed * ward.scale.factor
-  file = packs.encode(catalogs.parse(ward.csv()), limit)
+  file = packs.encode(catalogs.parse(ward.csv(), aliases.parse(ward.names_csv())), limit)
   pack = packs.open(file)
   bench = benches.parse(pack, ward.bench())
   findings = search.find(pack, bench.tray, limit)
@@ -86,6 +87,11 @@ fn sprinkled(text: Str, pattern: Pattern, is_wanted_before: fn(Char) -> Bool) ->
   out
 }
 
+fn pasted(csv: Str, pattern: Pattern) -> Text {
+  (header, some(rows)) = csv.cut('\n') else panic("it has a header")
+  "{header}\n" + sprinkled(rows, pattern, c => c is not '"' | ',' | '\n' | '0'..='9')
+}
+
 test "invisible characters in names, or anywhere on the bench, don't change how a report looks" (
   ward: Ward,
   allowed: Limit,
@@ -93,10 +99,8 @@ test "invisible characters in names, or anywhere on the bench, don't change how 
   on_bench: Pattern,
 ) {
   limit = allowed * ward.scale.factor
-  csv = ward.csv()
-  (header, some(rows)) = csv.cut('\n') else panic("it has rows")
-  pasted = sprinkled(rows, in_names, c => c is not '"' | ',' | '\n' | '0'..='9')
-  file = packs.encode(catalogs.parse("{header}\n{pasted}"), limit)
+  names = aliases.parse(pasted(ward.names_csv(), in_names))
+  file = packs.encode(catalogs.parse(pasted(ward.csv(), in_names), names), limit)
   pack = packs.open(file)
   bench = benches.parse(pack, sprinkled(ward.bench(), on_bench, _ => true))
   findings = search.find(pack, bench.tray, limit)

@@ -9,6 +9,14 @@ pub table Tool | spellings: [Str; 3] {
   pean         | ["P\u{e9}an", "P\u{c9}AN", "pe\u{301}an"]
 }
 
+// These are in the opposite order to the main names.
+table other_name(tool: Tool) -> Str {
+  :forceps => "Toothed forceps"
+  :gauze   => "Swab"
+  :mayo    => "SU2702"
+  :pean    => "2 x 2 clamp"
+}
+
 pub table Kit | spellings: [Str; 3] {
   biopsy      | ["biopsy", "Biopsy", " BIOPSY"]
   minor       | ["Minor, basic", "minor,  Basic", "MINOR, BASIC "]
@@ -19,8 +27,11 @@ pub table Kit | spellings: [Str; 3] {
 pub type Way = Int where 0 <= it <= 2
 pub type Count = Int where 1 <= it <= 3
 
-pub data Row { kit: Kit, kit_way: Way, tool: Tool, tool_way: Way, count: Count }
-pub data Line { tool: Tool, tool_way: Way, count: Count, times: Times }
+// `is_other` asks for the tool's other name, if the names file has it. The report never looks at
+// it.
+pub data Row { kit: Kit, kit_way: Way, tool: Tool, tool_way: Way, is_other: Bool, count: Count }
+pub data Line { tool: Tool, tool_way: Way, is_other: Bool, count: Count, times: Times }
+pub data NameRow { tool: Tool, tool_way: Way }
 
 pub table Times   | text: Str {
   left_out_if_one | " x "
@@ -36,36 +47,54 @@ pub table Scale | factor: Int {
   huge          | 100_000_000
 }
 
-pub data Ward { rows: List<Row>, lines: List<Line>, scale: Scale }
-  where 1 <= rows.size <= 14 and 1 <= lines.size <= 6
+pub data Ward { names: List<NameRow>, rows: List<Row>, lines: List<Line>, scale: Scale }
+  where names.size <= 5 and 1 <= rows.size <= 14 and 1 <= lines.size <= 6
 
 fn quoted(cell: Str) -> Text { `"` + cell.replace(`"`, `""`) + `"` }
+
+pub fn Ward.names_csv(self) -> Text {
+  var text = "name,instrument\n"
+  for row in @names {
+    text.add("{other_name(row.tool)},{quoted(row.tool.spellings[row.tool_way])}\n")
+  }
+
+  text
+}
+
+fn Ward.has_names_for(self, tool: Tool) -> Bool { @names.any(row => row.tool == tool) }
+
+fn Ward.typed(self, tool: Tool, way: Way, is_other: Bool) -> Str {
+  if is_other and @has_names_for(tool) { other_name(tool) } else { tool.spellings[way] }
+}
 
 pub fn Ward.csv(self) -> Text {
   var text = "recipe,instrument,quantity\n"
   for row in @rows {
     kit = quoted(row.kit.spellings[row.kit_way])
-    tool = quoted(row.tool.spellings[row.tool_way])
+    tool = quoted(@typed(row.tool, row.tool_way, row.is_other))
     text.add("{kit},{tool},{row.count * @scale.factor}\n")
   }
 
   text
 }
 
-fn Ward.knows(self, tool: Tool) -> Bool { @rows.any(row => row.tool == tool) }
+fn Ward.uses(self, tool: Tool) -> Bool { @rows.any(row => row.tool == tool) }
 
 pub fn Ward.bench(self) -> Text {
   var text = ""
   for line in @lines {
     quantity = line.count * @scale.factor
 
-    // Unless it's in a recipe, "1 x 2 forceps" by itself means one "2 forceps".
-    can_stand_alone = quantity == 1 and (line.tool != :forceps or @knows(:forceps))
+    // Unless it's in one of the files, "1 x 2 forceps" by itself means one "2 forceps".
+    can_stand_alone =
+      quantity == 1 and (line.tool != :forceps or @uses(:forceps) or @has_names_for(:forceps))
     if not (can_stand_alone and line.times is :left_out_if_one) {
       text.add("{quantity}{line.times.text}")
     }
 
-    text.add(line.tool.spellings[line.tool_way] + ["\n", "\r\n", "\n \n"][line.count - 1])
+    text.add(
+      @typed(line.tool, line.tool_way, line.is_other) + ["\n", "\r\n", "\n \n"][line.count - 1]
+    )
   }
 
   text
@@ -89,13 +118,13 @@ pub fn Ward.close_kits(self, limit: Int) -> List<Kit> {
   @kits().filter(kit => @differences(kit) <= limit).sorted_by(kit => @differences(kit))
 }
 
-fn Ward.unknown_tools(self) -> List<Tool> {
-  Set.of(@lines.map(line => line.tool)).keys().filter(tool => not @knows(tool))
+fn Ward.unused_tools(self) -> List<Tool> {
+  Set.of(@lines.map(line => line.tool)).keys().filter(tool => not @uses(tool))
 }
 
 fn Ward.rarest_first(self) -> List<Tool> {
-  known = Tool.all.filter(tool => @knows(tool)).reversed()
-  @unknown_tools().reversed() + known.sorted_by(tool => {
+  known = Tool.all.filter(tool => @uses(tool)).reversed()
+  @unused_tools().reversed() + known.sorted_by(tool => {
     Kit.all.count(kit => @rows.any(row => row.kit == kit and row.tool == tool))
   })
 }
@@ -108,7 +137,8 @@ fn Ward.kit_name(self, kit: Kit) -> Text {
 }
 
 fn Ward.tool_name(self, tool: Tool) -> Text {
-  way = @rows.first_where(row => row.tool == tool)?.tool_way
+  way = @names.first_where(row => row.tool == tool)?.tool_way
+    else @rows.first_where(row => row.tool == tool)?.tool_way
     else @lines.first_where(line => line.tool == tool)?.tool_way
     else panic("nobody typed it")
   tidied(tool.spellings[way])
@@ -138,8 +168,9 @@ fn title(tied: Int, differences: Int) -> Text {
 // The model has no index, so it has to be told how many recipes were `checked`.
 pub fn Ward.report(self, limit: Int, checked: Int) -> Text {
   var text = "On the bench: {Tool.all.sum(tool => @on_bench(tool)).with_noun("piece")}\n"
-  for tool in @unknown_tools() {
-    text.add("In no recipe, so check the spelling: {@on_bench(tool)} x {@tool_name(tool)}\n")
+  for tool in @unused_tools() {
+    advice = if @has_names_for(tool) { "" } else { ", so check the spelling" }
+    text.add("In no recipe{advice}: {@on_bench(tool)} x {@tool_name(tool)}\n")
   }
 
   close = @close_kits(limit)
