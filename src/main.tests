@@ -94,6 +94,7 @@ test "find points out unknown names, and exits with 1 if nothing is close" with 
   expected = """
     On the bench: 2 pieces
     In no recipe, so check the spelling: 2 x Kely clamp
+      Did you mean: Kelly clamp
 
     Checked 0 of 5 recipes, and found none within 1 difference.
 
@@ -457,5 +458,80 @@ test "an instrument that's only in the names file is removed, by its main name" 
     """
   with_named_pack(() => {
     expect run_command("find trays -d 2", input: bench) == CommandResult { stdout: expected }
+  })
+}
+
+test "a misspelled name gets a hint, and still counts as unknown" with scenarios {
+  bench = "Needle holder\n4 x Mosqito clmp\nMayo scissors\n"
+  expected = """
+    On the bench: 6 pieces
+    In no recipe, so check the spelling: 4 x Mosqito clmp
+      Did you mean: Mosquito clamp
+
+    Checked 0 of 4 recipes, and found none within 6 differences.
+
+    """
+  with_named_pack(() => {
+    expect run_command("find trays", input: bench)
+      == CommandResult { exit_code: 1, stdout: expected }
+  })
+}
+
+test "a hint gives each main name once, and a short name is allowed one edit" with scenarios {
+  bench = "Needle holder\nMayo scissors\n3 x Snap\nSnip\nSnug\nSU2709\n"
+  expected = """
+    On the bench: 8 pieces
+    In no recipe, so check the spelling: 1 x Snip
+      Did you mean: Mosquito clamp
+    In no recipe, so check the spelling: 1 x Snug
+    In no recipe, so check the spelling: 1 x SU2709
+      Did you mean: Mosquito clamp
+
+    TIE: 2 recipes with 4 differences each
+      Suture (ER)
+        remove 1 x SU2709
+        remove 1 x Snug
+        remove 1 x Snip
+        add    1 x Mosquito clamp
+      Suture (Ward)
+        remove 1 x SU2709
+        remove 1 x Snug
+        remove 1 x Snip
+        add    1 x Mosquito clamp
+
+    Checked 2 of 4 recipes, and found 2 within 4 differences.
+
+    """
+  with_named_pack(() => {
+    expect run_command("find trays -d 4", input: bench) == CommandResult { stdout: expected }
+  })
+}
+
+test "only the closest names are hinted, and only five of them" with scenarios {
+  bench = "Hegar 3\nHegar 4\nHegar 5\nHegar 6\nHegar 7\nHegar\nH\u{e9}gar 9\n"
+  expected = """
+    On the bench: 7 pieces
+    In no recipe, so check the spelling: 1 x Hegar
+      Did you mean: Hegar 3
+      Did you mean: Hegar 4
+      Did you mean: Hegar 5
+      Did you mean: Hegar 6
+      Did you mean: Hegar 7
+      and 2 more
+    In no recipe, so check the spelling: 1 x Hégar 9
+      Did you mean: Hegar 9
+
+    4 differences
+      Dilation
+        remove 1 x Hégar 9
+        remove 1 x Hegar
+        add    1 x Hegar 9
+        add    1 x Hegar 8
+
+    Checked 1 of 4 recipes, and found 1 within 4 differences.
+
+    """
+  with_named_pack(() => {
+    expect run_command("find trays -d 4", input: bench) == CommandResult { stdout: expected }
   })
 }

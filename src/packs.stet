@@ -52,18 +52,20 @@ data Contents {
   index: List<List<u8>>,
 }
 
-// Whether the pack gives back these instruments, by number and by main name, and can look up any
-// name.
+// Whether the pack gives back these instruments, by number and by main name, and can read any
+// other name.
 pub spec fn Pack.has_instruments(self, names: [Name]) -> Bool {
   @instrument_count() == names.size
     and (every at, name in names { @instrument_name(at + 1) returns text and text == name.text })
     and (every at, name in names { @find_instrument(name) returns found and found == at + 1 })
-    and every name: Name { @find_instrument(name) returns _ }
+    and (every name: Name { @find_instrument(name) returns _ })
+    and @known_names() returns known
+    and every name in known { name.instrument <= names.size }
 }
 
-// Whether the pack knows these names and no others.
+// Whether the pack lists and finds these names, and no others.
 pub spec fn Pack.has_known_names(self, known: [KnownName]) -> Bool {
-  every name: Name {
+  @known_names() returns listed and listed == known and every name: Name {
     @find_instrument(name) returns found and is_number_of(found, name, known)
   }
 }
@@ -322,6 +324,29 @@ pub fn Pack.find_instrument(self, name: Name) -> Instrument? fails Unreadable {
   }
 
   none
+}
+
+pub fn Pack.known_names(self) -> List<KnownName> fails Unreadable {
+  claim every known: List<KnownName>, names: List<Name> {
+    if @lists_keys(known, names) { succeeds and result == known }
+  }
+
+  var found = List<KnownName>()
+  for at in 0..@numbers.size() {
+    found.push(decode_number(@numbers.row(at) else fail :damaged))
+  }
+
+  found
+}
+
+fn decode_number(bytes: [u8]) -> KnownName fails Unreadable {
+  claim every name: KnownName {
+    if bytes == number_row(name) { succeeds and result == name }
+  }
+
+  var row = cursor.new(bytes)
+  instrument = Instrument.of(read_number(edit row)) else fail :damaged
+  KnownName { key: row.rest.utf8() else fail :damaged, instrument }
 }
 
 pub fn Pack.recipe(self, id: RecipeId) -> Recipe fails Unreadable {

@@ -40,6 +40,7 @@ fn expect_round_trip(catalog: Catalog, limit: Size) {
   expect pack.limit == limit and pack.recipe_count() == catalog.recipes.size
   expect pack.used_count == catalog.used_count()
   for id, recipe in catalog.recipes { expect pack.recipe(id) == recipe }
+  expect pack.known_names() == catalog.known
   for name in catalog.known {
     expect pack.find_instrument(fields.parse_name(name.key)) == name.instrument
   }
@@ -113,6 +114,7 @@ test "a refusal says why" {
 
 fn read_everything(file: [u8]) {
   pack = open(file)
+  _ = pack.known_names()
   for id in 0..pack.recipe_count() { _ = pack.recipe(id) }
   for key in 0..=pack.instrument_count() { _ = pack.postings(key) }
   for instrument in 1..=pack.instrument_count() {

@@ -4,9 +4,12 @@ part proofs/report
 import ./benches { Bench }
 import ./catalogs { Catalog }
 import ./fields { Name }
+import ./hints
 import ./packs { Pack }
 import ./search { Findings, Match, Rank }
 import ./trays { Item }
+
+const max_hints = 5
 
 // From packing to printing: whatever bench is accepted, the report lists the right answer for it.
 pub proof fn lists_the_answer(catalog: Catalog, packed_for: Size, typed: [u8], limit: Size) {
@@ -98,18 +101,27 @@ fn opening(pack: Pack, bench: Bench) -> Text {
     if pack.has_instruments(names) { succeeds }
   }
 
+  hinted = hints.find(pack, bench.unknown.filter(name => pack.find_instrument(name) is none))
   pieces = bench.tray.piece_count().with_noun("piece")
   var out = "On the bench: {pieces}\n"
   for item in reverse bench.tray.items {
     name = bench.unknown_name(pack, item.instrument) else continue
-    if pack.find_instrument(name) is none {
+    if hinted.get(name.key) is some(meant) {
       out.add("In no recipe, so check the spelling: {item.quantity} x {name.text}\n")
+      put_hints(edit out, meant)
     } else {
       out.add("In no recipe: {item.quantity} x {name.text}\n")
     }
   }
 
   out
+}
+
+fn put_hints(edit out: Text, meant: [Name]) {
+  for name in meant.first_items(max_hints) { out.add("  Did you mean: {name.text}\n") }
+  if meant.size > max_hints {
+    out.add("  and {(meant.size - max_hints).with_commas()} more\n")
+  }
 }
 
 fn put_rank(edit out: Text, pack: Pack, bench: Bench, rank: Rank) {

@@ -64,7 +64,8 @@ def run(arguments, typed="", exit_code=0, stderr=""):
 def follow(report, bench):
     """Returns each recipe that's shown, its heading, and the bench after its changes."""
     shown = []
-    for line in report.splitlines():
+    _, _, after_opening = report.partition("\n\n")
+    for line in after_opening.splitlines():
         if change := re.fullmatch(r"    (add|remove) +(\d+) x (.+)", line):
             _, _, tray = shown[-1]
             tray[change[3]] += int(change[2]) * (1 if change[1] == "add" else -1)
