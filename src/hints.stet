@@ -39,26 +39,39 @@ fn closest(words: [Word], typed: [Character]) -> Set<Instrument> {
   found
 }
 
-fn in_order_of_name(pack: Pack, instruments: Set<Instrument>) -> List<Name> {
-  var names = instruments.map(instrument => Name(pack.instrument_name(instrument)))
-  names.sort_by(name => name.key[..])
-  names
+// Returns the instruments that are in any of the sets. Working out a name's key is slow, so the
+// sets are sorted together, and not one by one.
+fn in_order_of_name(pack: Pack, sets: [Set<Instrument>]) -> List<Instrument> {
+  var all = Set<Instrument>()
+  for set in sets { all.add_all(set) }
+
+  var keyed = all.map(instrument => (Name(pack.instrument_name(instrument)).key, instrument))
+  keyed.sort()
+  keyed.map(((_, instrument)) => instrument)
 }
 
-// Returns the main names to suggest for each of the unknown names, by its key.
-pub fn find(pack: Pack, unknown: [Name]) -> Map<Text, List<Name>> {
+// Returns the instruments to suggest for each of the unknown names, by its key.
+pub fn find(pack: Pack, unknown: [Name]) -> Map<Text, List<Instrument>> {
   claim every names: List<Name> {
-    if pack.has_instruments(names) { succeeds }
+    if pack.has_instruments(names) {
+      succeeds and every _, meant in result {
+        every instrument in meant { instrument <= names.size }
+      }
+    }
   }
 
-  var hints = Map<Text, List<Name>>(), alphabet = Alphabet()
+  var hints = Map<Text, List<Instrument>>(), alphabet = Alphabet()
 
   // Most benches have none, and their searches shouldn't have to decode every name.
   if unknown.is_empty() { return hints }
-  words = pack.known_names()
-    .map(known => Word { characters: alphabet.spell(known.key), instrument: known.instrument })
-  for name in unknown {
-    hints[name.key] = in_order_of_name(pack, closest(words, alphabet.spell(name.key)))
+  words = pack.known_names().map(known => {
+    Word { characters: alphabet.spell(known.key), instrument: known.instrument }
+  })
+
+  sets = unknown.map(name => closest(words, alphabet.spell(name.key)))
+  ordered = in_order_of_name(pack, sets)
+  for at, name in unknown {
+    hints[name.key] = ordered.filter(instrument => sets[at].has(instrument))
   }
 
   hints

@@ -7,7 +7,7 @@ import ./fields { Name }
 import ./hints
 import ./packs { Pack }
 import ./search { Findings, Match, Rank }
-import ./trays { Item }
+import ./trays { Instrument, Item }
 
 const max_hints = 5
 
@@ -108,7 +108,7 @@ fn opening(pack: Pack, bench: Bench) -> Text {
     name = bench.unknown_name(pack, item.instrument) else continue
     if hinted.get(name.key) is some(meant) {
       out.add("In no recipe, so check the spelling: {item.quantity} x {name.text}\n")
-      put_hints(edit out, meant)
+      put_hints(edit out, pack, meant)
     } else {
       out.add("In no recipe: {item.quantity} x {name.text}\n")
     }
@@ -117,8 +117,11 @@ fn opening(pack: Pack, bench: Bench) -> Text {
   out
 }
 
-fn put_hints(edit out: Text, meant: [Name]) {
-  for name in meant.first_items(max_hints) { out.add("  Did you mean: {name.text}\n") }
+fn put_hints(edit out: Text, pack: Pack, meant: [Instrument]) {
+  for instrument in meant.first_items(max_hints) {
+    out.add("  Did you mean: {pack.instrument_name(instrument)}\n")
+  }
+
   if meant.size > max_hints {
     out.add("  and {(meant.size - max_hints).with_commas()} more\n")
   }

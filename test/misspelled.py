@@ -1,0 +1,63 @@
+#!/usr/bin/env python3
+"""Times the built program, $PROGRAM, on 100,000 known names and 20 misspelled lines."""
+import os
+import resource
+import subprocess
+
+NAME_COUNT = 100_000
+LINE_COUNT = 20
+LONG = "P\u00e9an forceps, curved, stainless steel, 12.5 cm, reference"
+
+
+def run(arguments, typed=""):
+    """Returns how the program ended, and its CPU seconds, which a busy machine affects least."""
+    before = sum(resource.getrusage(resource.RUSAGE_CHILDREN)[:2])
+    command = [os.environ["PROGRAM"], *arguments]
+    result = subprocess.run(command, input=typed, capture_output=True, encoding="utf-8")
+    return result, sum(resource.getrusage(resource.RUSAGE_CHILDREN)[:2]) - before
+
+
+def check(title, rows, hints):
+    """`rows` is the names file, and `hints` has the lines to expect under each misspelled name."""
+    with open("recipes.csv", "w", encoding="utf-8") as file:
+        file.write("recipe,instrument,quantity\n")
+        file.writelines(f'Set {at // 50},"{name}",1\n' for at, (name, _) in enumerate(rows))
+    with open("names.csv", "w", encoding="utf-8") as file:
+        file.write("name,instrument\n")
+        file.writelines(f'"{name}","{main}"\n' for name, main in rows)
+    packed, _ = run(["pack", "recipes.csv", "-o", "trays", "--names", "names.csv"])
+    assert packed.returncode == 0, packed
+
+    expected = f"On the bench: {LINE_COUNT} pieces"
+    for typed, lines in hints.items():
+        expected += f"\nIn no recipe, so check the spelling: 1 x {typed}"
+        expected += "".join(f"\n  {line}" for line in lines)
+    found, seconds = run(["find", "trays"], "\n".join(hints))
+    assert (found.returncode, found.stdout.partition("\n\n")[0]) == (1, expected), found
+    print(f"{title}: {1000 * seconds:.0f} ms")
+    assert seconds < 1, "find should answer within a second"
+
+
+def main():
+    picked = range(0, NAME_COUNT // 2, NAME_COUNT // 2 // LINE_COUNT)
+    check(
+        "catalog numbers",
+        [(f"SU{n:05}", f"Instrument {n:05}") for n in range(NAME_COUNT // 2)],
+        {f"SV{n:05}": [f"Did you mean: Instrument {n:05}"] for n in picked},
+    )
+    check(
+        "long names that differ only at the end",
+        [(f"{LONG} {n:05}",) * 2 for n in range(NAME_COUNT)],
+        {f"xy{LONG} {n:05}": [f"Did you mean: {LONG} {n:05}"] for n in picked},
+    )
+
+    names = [f"Hegar {chr(0x4E00 + n // 400)}{chr(0x4E00 + n % 400)}" for n in range(NAME_COUNT)]
+    lines = [f"Did you mean: {name}" for name in names[:5]] + [f"and {NAME_COUNT - 5:,} more"]
+    check(
+        "every name equally close",
+        [(name, name) for name in names],
+        {f"Hegar {n:02}": lines for n in range(LINE_COUNT)},
+    )
+
+
+main()
