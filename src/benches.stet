@@ -86,6 +86,24 @@ spec fn is_number_for(instrument: Int, name: Name, pack: Pack, unknown: [Name]) 
   }
 }
 
+// Another name is counted together with a known one just if it stands for the same instrument.
+pub proof fn any_name_will_do(
+  pack: Pack,
+  names: [Name],
+  unknown: [Name],
+  a: (Name, Instrument),
+  b: (Name, Instrument),
+) {
+  require pack.has_instruments(names),
+    names.all_distinct(name => name.key),
+    unknown.all_distinct(name => name.key)
+  require is_number_for(a.1, a.0, pack, unknown), is_number_for(b.1, b.0, pack, unknown)
+  claim if pack.find_instrument(a.0) returns some(first)
+      and pack.find_instrument(b.0) returns second {
+    (a.1 == b.1) == (second == first)
+  }
+}
+
 spec fn is_item_for(item: Item, typed: Str, pack: Pack, unknown: [Name]) -> Bool {
   parse_line(pack, typed) returns line
     and item.quantity == line.quantity
@@ -154,6 +172,7 @@ fn parse_lines(pack: Pack, lines: [Str]) -> Bench {
   }
 
   claim if succeeds { result.is_total_of(filled(lines), pack) }
+  claim if succeeds { result.unknown.all_distinct(name => name.key) }
   claim if succeeds {
     every item in result.tray.items {
       item.instrument <= pack.instrument_count() + result.unknown.size
@@ -218,6 +237,7 @@ pub fn parse(pack: Pack, input: [u8]) -> Bench {
   }
 
   claim if succeeds { result.is_total_of(filled(plain_text(input).lines()), pack) }
+  claim if succeeds { result.unknown.all_distinct(name => name.key) }
 
   parse_lines(pack, plain_text(input).lines())
 }

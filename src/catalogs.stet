@@ -54,7 +54,10 @@ pub fn Catalog.used_count(self) -> Size {
   }
 
   var rarest: Size = 0
-  for recipe in @recipes {
+  for done, recipe in @recipes {
+    invariant rarest <= @instruments.size and (rarest == 0 or use_count(@recipes, rarest) > 0)
+    invariant every seen in @recipes[..done] { trays.is_within(seen.tray.items, rarest) }
+
     if recipe.tray.items.first() is some(item) { rarest = max(rarest, item.instrument) }
   }
 
@@ -193,7 +196,9 @@ fn Draft.catalog(self) -> Catalog {
   claim every name in result.known { @instruments.by_key.has(name.key) }
   claim every key, position in @instruments.by_key {
     any name in result.known {
-      name.key == key and result.instruments[name.instrument - 1] == @instruments.names[position]
+      name.key == key
+        and result.instruments.get(name.instrument - 1) is some(main)
+        and main == @instruments.names[position]
     }
   }
 
@@ -211,7 +216,13 @@ fn Draft.catalog(self) -> Catalog {
   proof ordering_has_each_once(by_name)
   instruments = order.map(position => @instruments.names[position])
   prove every id, at in by_name { @is_kept_as(at, recipes[id], instruments) }
-  Catalog { instruments, known: known_names(@instruments, numbers), recipes }
+  known = known_names(@instruments, numbers)
+  prove every position, number in numbers {
+    number <= instruments.size and instruments[number - 1] == @instruments.names[position]
+  }
+
+  prove are_names_for(known, instruments)
+  Catalog { instruments, known, recipes }
 }
 
 fn read_rows(text: Str, take instruments: Register) -> Draft {

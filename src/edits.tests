@@ -1,6 +1,6 @@
-fn is_spelled_within(a: Str, b: Str, limit: Size) -> Bool {
+fn count_between(a: Str, b: Str, limit: Size) -> Size? {
   var alphabet = Alphabet()
-  is_within(alphabet.spell(a), alphabet.spell(b), limit)
+  count(alphabet.spell(a), alphabet.spell(b), limit)
 }
 
 test "an edit adds, drops or changes a whole character, and a swap takes two" {
@@ -14,7 +14,7 @@ test "an edit adds, drops or changes a whole character, and a swap takes two" {
     ("i\u{307}\u{11f}ne", "\u{11f}ne", 1),
     ("q\u{307}", "q\u{308}", 1),
   ] {
-    expect is_spelled_within(a, b, needed) and not is_spelled_within(a, b, needed - 1)
+    expect count_between(a, b, 2) == needed and count_between(a, b, needed - 1) is none
   }
 }
 

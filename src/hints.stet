@@ -1,4 +1,5 @@
 // Finds the instruments that an unknown name may have been meant for.
+import ./catalogs { KnownName }
 import ./edits { Alphabet, Character, distance }
 import ./fields { Name }
 import ./packs { Pack }
@@ -6,6 +7,18 @@ import ./trays { Instrument }
 
 // A known name, and the instrument that it stands for.
 data Word { characters: List<Character>, instrument: Instrument }
+
+fn words_of(known: [KnownName], edit alphabet: Alphabet) -> List<Word> {
+  claim result.size == known.size
+  claim every at, word in result { word.instrument == known[at].instrument }
+
+  var words = List<Word>()
+  for name in known {
+    words.push(Word { characters: alphabet.spell(name.key), instrument: name.instrument })
+  }
+
+  words
+}
 
 // Whether the word is close enough to give a hint, and no other is closer.
 spec fn is_closest(word: Word, words: [Word], typed: [Character]) -> Bool {
@@ -26,13 +39,23 @@ fn closest(words: [Word], typed: [Character]) -> Set<Instrument> {
   }
 
   var limit: Size = if typed.size < 5 { 1 } else { 2 }, found = Set<Instrument>()
-  for word in words {
-    if not edits.is_within(typed, word.characters, limit) { continue }
-    while limit > 0 and edits.is_within(typed, word.characters, limit - 1) {
-      limit -= 1
-      found.clear()
+  spec allowed = limit
+  for done, word in words {
+    invariant limit <= allowed and (limit == allowed or not found.is_empty())
+    invariant every seen in words[..done] {
+      needed = distance(typed, seen.characters)
+      needed > limit or (needed == limit and found.has(seen.instrument))
     }
 
+    invariant every instrument in found {
+      any seen in words[..done] {
+        seen.instrument == instrument and distance(typed, seen.characters) == limit
+      }
+    }
+
+    needed = edits.count(typed, word.characters, limit) else continue
+    if needed < limit { found.clear() }
+    limit = needed
     found.add(word.instrument)
   }
 
@@ -42,6 +65,24 @@ fn closest(words: [Word], typed: [Character]) -> Set<Instrument> {
 // Returns the instruments that are in any of the sets. Working out a name's key is slow, so the
 // sets are sorted together, and not one by one.
 fn in_order_of_name(pack: Pack, sets: [Set<Instrument>]) -> List<Instrument> {
+  claim if succeeds {
+    every instrument in result {
+      any set in sets { set.has(instrument) }
+    }
+  }
+
+  claim if every set in sets {
+    every instrument in set { pack.instrument_name(instrument) succeeds }
+  } {
+    succeeds
+  }
+
+  claim if succeeds {
+    every set in sets {
+      every instrument in set { result.has(instrument) }
+    }
+  }
+
   var all = Set<Instrument>()
   for set in sets { all.add_all(set) }
 
@@ -64,13 +105,21 @@ pub fn find(pack: Pack, unknown: [Name]) -> Map<Text, List<Instrument>> {
 
   // Most benches have none, and their searches shouldn't have to decode every name.
   if unknown.is_empty() { return hints }
-  words = pack.known_names().map(known => {
-    Word { characters: alphabet.spell(known.key), instrument: known.instrument }
-  })
+  words = words_of(pack.known_names(), edit alphabet)
+  typed = unknown.map(name => alphabet.spell(name.key))
+  sets = typed.map(characters => closest(words, characters))
+  prove every set in sets {
+    every instrument in set {
+      any word in words { word.instrument == instrument }
+    }
+  }
 
-  sets = unknown.map(name => closest(words, alphabet.spell(name.key)))
   ordered = in_order_of_name(pack, sets)
   for at, name in unknown {
+    invariant every _, meant in hints {
+      every instrument in meant { ordered.has(instrument) }
+    }
+
     hints[name.key] = ordered.filter(instrument => sets[at].has(instrument))
   }
 
