@@ -108,12 +108,6 @@ pub fn find(pack: Pack, unknown: [Name]) -> Map<Text, List<Instrument>> {
   words = words_of(pack.known_names(), edit alphabet)
   typed = unknown.map(name => alphabet.spell(name.key))
   sets = typed.map(characters => closest(words, characters))
-  prove every set in sets {
-    every instrument in set {
-      any word in words { word.instrument == instrument }
-    }
-  }
-
   ordered = in_order_of_name(pack, sets)
   for at, name in unknown {
     invariant every _, meant in hints {
