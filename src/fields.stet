@@ -162,6 +162,10 @@ pub fn Register.position_of(edit self, typed: Str) -> Size {
     result < @names.size and @has_gained(parse_name(typed), result, old self)
   }
 
+  claim if succeeds {
+    (result == old @names.size) == not (old @by_key).has(parse_name(typed).key)
+  }
+
   claim if succeeds and result == old @names.size {
     @names == old @names + [parse_name(typed)]
   } else {
