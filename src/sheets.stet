@@ -1,5 +1,4 @@
 // Reads a CSV file whose header names its columns, and whose rows take one line each.
-import arrays
 import csv
 import ./fields { BadLine, Problem }
 
@@ -72,15 +71,16 @@ pub fn each_row<n>(text: Str, columns: [Str; n], add: fn([Str; n]) fails Problem
     []
   }
 
-  positions = arrays.map(columns, name => find_column(header, reader.line, name))
+  positions = columns.map(name => find_column(header, reader.line, name))
   while next_row(edit reader) {
     row = reader.row
     if row.size != header.size {
       fail BadLine { line: reader.line, problem: :bad_csv(:wrong_cell_count) }
     }
 
-    add(arrays.map(positions, at => row[at][..])) catch problem {
-      fail BadLine { line: reader.line, problem }
-    }
+    var cells = columns
+    for column, at in positions { cells[column] = row[at] }
+
+    add(cells) catch problem { fail BadLine { line: reader.line, problem } }
   }
 }
