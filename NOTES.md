@@ -1,10 +1,18 @@
 # Notes
 
+## Open question
+Should `find --top N` ever cut a tie? Its ticket asks for just N recipes, but SPEC.md and rule 4 say
+that equally close recipes are shown as a tie. A cut would favor some for their names alone, and could
+hide the tray's real recipe. So the tie is listed whole, even if that's more than N, and a very large
+tie can still run past the end of the screen.
+
 ## Rules that must always hold
 1. No recipe within the allowed number of differences is ever missed, and none beyond it is shown.
+   Each is listed, or with `--top` may be counted as not shown.
 2. Duplicate instruments count separately: two clamps short is two differences.
 3. Following the printed changes produces the recipe exactly.
-4. Equally close recipes are shown as a tie, and a closer recipe always comes first.
+4. Equally close recipes are shown as a tie, and a closer recipe always comes first. `--top` lists
+   all of a tie or none of it.
 5. The index holds only each recipe's rarest few items.
 6. A damaged pack is refused, and isn't used to name a tray. An undamaged one is never refused.
 7. If a CSV file is packed, every line after its header is either a blank row or counted: in its
@@ -14,6 +22,8 @@
 10. Which of its names an instrument goes by, on the bench or in a recipe, never changes the report.
 11. No name ever stands for two instruments.
 12. A hint never changes what's counted, and no known name is closer than the ones behind the hints.
+13. A recipe that's listed has all of its changes, with or without `--top`.
+14. The recipes listed and the number not shown add up to the number found.
 
 ## Other rules
 - Names of recipes and instruments match whatever their case, extra spaces and invisible characters,
@@ -55,6 +65,9 @@
   could also be a quantity of another known name, it's refused, unless both readings are one piece of
   the same instrument.
 - The recipes in a tie are listed by name. Removals come before additions, each rarest first.
+- `--top N` lists the N closest recipes, and any that tie with the last of them. It changes neither
+  the search, the opening lines, the `Checked` line nor the exit code. If it leaves any out, a line
+  such as `Not shown: 2 recipes.` comes right after the `Checked` line. N is a whole number, 1 or more.
 - An empty bench, a CSV file with no recipes, and a pack that would overwrite its recipes or its names
   file are refused.
 - An output that's a link, or a name such as /dev/stdout, is judged by the file that it leads to. So
