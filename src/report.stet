@@ -11,6 +11,9 @@ import ./trays { Instrument, Item }
 
 const max_hints = 5
 
+// How many of the closest recipes are wanted.
+pub type Top = Int where it >= 1
+
 // From packing to printing: whatever bench is accepted, the report lists the right answer for it.
 pub proof fn lists_the_answer(catalog: Catalog, packed_for: Size, typed: [u8], limit: Size) {
   claim if packs.encode(catalog, packed_for) returns file
@@ -78,9 +81,10 @@ spec fn is_named(rank: Rank, count: Int) -> Bool {
   }
 }
 
-pub fn write(pack: Pack, bench: Bench, limit: Size, findings: Findings) -> Text {
+pub fn write(pack: Pack, bench: Bench, limit: Size, findings: Findings, top: Top? = none) -> Text {
   claim every names: List<Name> {
-    if pack.has_instruments(names)
+    if top is none
+        and pack.has_instruments(names)
         and every rank in findings.ranks { is_named(rank, names.size + bench.unknown.size) } {
       succeeds
         and result
@@ -90,10 +94,23 @@ pub fn write(pack: Pack, bench: Bench, limit: Size, findings: Findings) -> Text 
     }
   }
 
+  cut = ranks_to_list(findings.ranks, top)
   var out = opening(pack, bench)
-  for rank in findings.ranks { put_rank(edit out, pack, bench, rank) }
+  for rank in findings.ranks[..cut] { put_rank(edit out, pack, bench, rank) }
 
-  out + summary(pack, limit, findings)
+  out + summary(pack, limit, findings) + not_shown(findings.ranks[cut..])
+}
+
+// A tie is listed whole even if that goes past `top`, since any of its recipes could be the tray's.
+fn ranks_to_list(ranks: [Rank], top: Top?) -> Size {
+  wanted = top else return ranks.size
+  var listed = 0
+  for at, rank in ranks {
+    if listed >= wanted { return at }
+    listed += rank.matches.size
+  }
+
+  ranks.size
 }
 
 fn opening(pack: Pack, bench: Bench) -> Text {
@@ -187,4 +204,9 @@ fn summary(pack: Pack, limit: Size, findings: Findings) -> Text {
   allowed = limit.with_noun("difference")
   checked = findings.checked.with_commas()
   "\nChecked {checked} of {recipes}, and found {found} within {allowed}.\n"
+}
+
+fn not_shown(ranks: [Rank]) -> Text {
+  count = ranks.sum(rank => rank.matches.size)
+  if count == 0 { "" } else { "Not shown: {count.with_noun("recipe")}.\n" }
 }

@@ -1,7 +1,7 @@
 import ./aliases
 import ./catalogs
 import ./piles { Limit, Piece, Pile, bench_of, csv_of, plain_differences }
-import ./wards { Ward }
+import ./wards { Few, Ward }
 
 // A recipe as the report shows it, with what the bench holds after its changes are followed.
 data Followed { heading: Text, recipe: Int, pile: Pile }
@@ -50,9 +50,35 @@ test "the printed changes make each close recipe, and ties are marked" (
   }
 }
 
+test "a top keeps the closest recipes and their ties as they were, and counts the rest" (
+  recipes: List<Pile>,
+  bench: Pile,
+  limit: Limit,
+  top: Few,
+) {
+  file = packs.encode(catalogs.parse(csv_of(recipes)), limit)
+  pack = packs.open(file)
+  typed = benches.parse(pack, bench_of(bench))
+  findings = search.find(pack, typed.tray, limit)
+  full = write(pack, typed, limit, findings)
+  short = write(pack, typed, limit, findings, top)
+
+  found = follow(full, bench)
+  kept = found.filter(each => found.first_items(top).any(best => best.heading == each.heading))
+  expect follow(short, bench) == kept
+  if kept.size == found.size {
+    expect short == full
+  } else {
+    rest = (found.size - kept.size).with_noun("recipe")
+    expect short.lines().last_items(2).join("\n")
+      == "{full.lines().last_items(1)[0]}\nNot shown: {rest}."
+  }
+}
+
 test "the whole report is the model's, however names and quantities are typed" (
   ward: Ward,
   allowed: Limit,
+  top: Few,
 ) {
   limit = allowed * ward.scale.factor
   file = packs.encode(catalogs.parse(ward.csv(), aliases.parse(ward.names_csv())), limit)
@@ -60,6 +86,7 @@ test "the whole report is the model's, however names and quantities are typed" (
   bench = benches.parse(pack, ward.bench())
   findings = search.find(pack, bench.tray, limit)
   expect write(pack, bench, limit, findings) == ward.report(limit, findings.checked)
+  expect write(pack, bench, limit, findings, top) == ward.report(limit, findings.checked, top)
 }
 
 table Invisible    | text: Str {

@@ -26,6 +26,7 @@ pub table Kit | spellings: [Str; 3] {
 
 pub type Way = Int where 0 <= it <= 2
 pub type Count = Int where 1 <= it <= 3
+pub type Few = Int where 1 <= it <= 5  // This goes one past the number of kits.
 
 // `is_other` asks for the tool's other name, if the names file has it. The report never looks at
 // it.
@@ -118,6 +119,12 @@ pub fn Ward.close_kits(self, limit: Int) -> List<Kit> {
   @kits().filter(kit => @differences(kit) <= limit).sorted_by(kit => @differences(kit))
 }
 
+// Only closer recipes can push one out of the top, so equally close ones are in or out together.
+fn Ward.is_in_top(self, kit: Kit, top: Int?) -> Bool {
+  wanted = top else return true
+  @kits().count(other => @differences(other) < @differences(kit)) < wanted
+}
+
 fn Ward.unused_tools(self) -> List<Tool> {
   Set.of(@lines.map(line => line.tool)).keys().filter(tool => not @uses(tool))
 }
@@ -166,7 +173,7 @@ fn title(tied: Int, differences: Int) -> Text {
 }
 
 // The model has no index, so it has to be told how many recipes were `checked`.
-pub fn Ward.report(self, limit: Int, checked: Int) -> Text {
+pub fn Ward.report(self, limit: Int, checked: Int, top: Int? = none) -> Text {
   var text = "On the bench: {Tool.all.sum(tool => @on_bench(tool)).with_noun("piece")}\n"
   for tool in @unused_tools() {
     advice = if @has_names_for(tool) { "" } else { ", so check the spelling" }
@@ -174,12 +181,16 @@ pub fn Ward.report(self, limit: Int, checked: Int) -> Text {
   }
 
   close = @close_kits(limit)
-  for tied in close.chunks_by(kit => @differences(kit)) {
+  listed = close.filter(kit => @is_in_top(kit, top))
+  for tied in listed.chunks_by(kit => @differences(kit)) {
     text.add("\n{title(tied.size, @differences(tied[0]))}\n")
     for kit in tied { text.add(@instructions(kit)) }
   }
 
   found = if close.is_empty() { "none" } else { "{close.size}" }
   text.add("\nChecked {checked} of {@kits().size.with_noun("recipe")}, ")
-  text + "and found {found} within {limit.with_noun("difference")}.\n"
+  text.add("and found {found} within {limit.with_noun("difference")}.\n")
+  left_out = close.size - listed.size
+  if left_out > 0 { text.add("Not shown: {left_out.with_noun("recipe")}.\n") }
+  text
 }
