@@ -23,6 +23,7 @@ data PackOptions {
 
 data FindOptions {
   differences: Size?,  // the most pieces to add or remove, by default what the pack allows for
+  top: report.Top?,    // list only the N closest recipes, and any that tie with them
 }
 
 Command is cli.Cli
@@ -31,7 +32,7 @@ PackOptions is cli.Cli {
   out as "-o --out PACK", names as "--names NAMES", differences as "-d --differences N"
 }
 
-FindOptions is cli.Cli { differences as "-d --differences N" }
+FindOptions is cli.Cli { differences as "-d --differences N", top as "--top N" }
 
 type Failure = bad_input(Text) | write_failed(Text)
 
@@ -141,7 +142,7 @@ fn find_recipes(pack_file: cli.File, bench_file: cli.File?, options: FindOptions
 
     limit = options.differences else pack.limit
     findings = search.find(pack, bench.tray, limit)
-    print(report.write(pack, bench, limit, findings))
+    print(report.write(pack, bench, limit, findings, options.top))
     if findings.ranks.is_empty() { 1 } else { 0 }
   } catch e {
     fail match e {

@@ -84,13 +84,16 @@ def heading_for(tied, distance):
     return f"TIE: {tied:,} recipes " + (f"with {gap} each" if distance else "match exactly")
 
 
+def bench_text(bench):
+    return "".join(f"{count} x {name}\n" for name, count in bench.items())
+
+
 def check_search(recipes, bench, limit):
     """Returns how many recipes the program checked, and how many milliseconds it took."""
     distances = {name: differences(bench, recipe) for name, recipe in recipes.items()}
     close = sorted((distance, name) for name, distance in distances.items() if distance <= limit)
     equally_close = Counter(distances.values())
-    typed = "".join(f"{count} x {name}\n" for name, count in bench.items())
-    report, elapsed = run(["find", "trays", "-d", str(limit)], typed, 0 if close else 1)
+    report, elapsed = run(["find", "trays", "-d", str(limit)], bench_text(bench), 0 if close else 1)
 
     shown = follow(report, bench)
     assert [name for name, _, _ in shown] == [name for _, name in close], report
@@ -98,6 +101,24 @@ def check_search(recipes, bench, limit):
         assert +tray == recipes[name], report
         assert heading == heading_for(equally_close[distances[name]], distances[name]), report
     return int(re.search(r"Checked ([\d,]+)", report)[1].replace(",", "")), elapsed
+
+
+def check_top(recipes, bench, limit, top):
+    """Compares the report with the full one, and returns how many milliseconds it took."""
+    distances = (differences(bench, recipe) for recipe in recipes.values())
+    close = sorted(distance for distance in distances if distance <= limit)
+    listed = [distance for distance in close if distance <= close[:top][-1]]
+    left_out = len(close) - len(listed)
+    arguments = ["find", "trays", "-d", str(limit)]
+    full, _ = run(arguments, bench_text(bench))
+    opening, *groups, summary = full.split("\n\n")
+    expected = "\n\n".join([opening, *groups[: len(set(listed))], summary])
+    if left_out:
+        expected += f"Not shown: {left_out:,} recipe{'' if left_out == 1 else 's'}.\n"
+
+    report, elapsed = run([*arguments, "--top", str(top)], bench_text(bench))
+    assert report == expected, report
+    return elapsed
 
 
 def main():
@@ -124,6 +145,9 @@ def main():
 
     _, elapsed = check_search(recipes, benches[0], 1_000_000)
     print(f"find, showing every recipe: {elapsed:.0f} ms")
+    for top in [1, 100, RECIPE_COUNT]:
+        elapsed = check_top(recipes, benches[0], 1_000_000, top)
+        print(f"find, showing the top {top:,} of them: {elapsed:.0f} ms")
 
 
 main()
