@@ -15,22 +15,46 @@ const max_hints = 5
 pub type Top = Int where it >= 1
 
 // From packing to printing: whatever bench is accepted, the report lists the right answer for it.
-pub proof fn lists_the_answer(catalog: Catalog, packed_for: Size, typed: [u8], limit: Size) {
+pub proof fn lists_the_answer(
+  catalog: Catalog,
+  packed_for: Size,
+  typed: [u8],
+  limit: Size,
+  top: Top?,
+) {
   claim if packs.encode(catalog, packed_for) returns file
       and benches.parse(packs.open(file), typed) returns bench {
     pack = packs.open(file)
     findings = search.find(pack, bench.tray, limit)
+    cut = ranks_to_list(findings.ranks, top)
     search.is_answer(findings.ranks, catalog, bench.tray, limit)
-      and write(pack, bench, limit, findings)
+      and hides_only_further(findings.ranks, cut)
+      and write(pack, bench, limit, findings, top)
         == opening(pack, bench)
-          + listing(findings.ranks, catalog.instruments + bench.unknown)
+          + listing(findings.ranks[..cut], catalog.instruments + bench.unknown)
           + summary(pack, limit, findings)
+          + not_shown_text(recipes_in(findings.ranks) - recipes_in(findings.ranks[..cut]))
   }
 
   if packs.encode(catalog, packed_for) returns file
       and benches.parse(packs.open(file), typed) returns bench {
     search.packed_recipes_are_found(catalog, packed_for, bench.tray, limit)
     answer_is_named(search.find(packs.open(file), bench.tray, limit).ranks, catalog, bench, limit)
+  }
+}
+
+spec fn recipes_in(ranks: [Rank]) -> Int { ranks.sum(rank => rank.matches.size) }
+
+// Whether each recipe that's left out is further away than all that are listed, so no tie is split.
+spec fn hides_only_further(ranks: [Rank], cut: Int) -> Bool {
+  every at, hidden in ranks {
+    every before, listed in ranks {
+      if before < cut <= at {
+        every far in hidden.matches {
+          every near in listed.matches { near.differences < far.differences }
+        }
+      }
+    }
   }
 }
 
@@ -74,6 +98,13 @@ spec fn changes_text(action: Str, items: [Item], names: [Name]) -> [u8] {
   })
 }
 
+spec fn not_shown_text(count: Int) -> [u8] {
+  if count == 0 { return [] }
+  "Not shown: ".bytes
+    + decimal_with_commas(count)
+    + if count == 1 { " recipe.\n" } else { " recipes.\n" }
+}
+
 // Whether every instrument to add or remove is among the first `count`.
 spec fn is_named(rank: Rank, count: Int) -> Bool {
   every found in rank.matches {
@@ -83,26 +114,46 @@ spec fn is_named(rank: Rank, count: Int) -> Bool {
 
 pub fn write(pack: Pack, bench: Bench, limit: Size, findings: Findings, top: Top? = none) -> Text {
   claim every names: List<Name> {
-    if top is none
-        and pack.has_instruments(names)
+    if pack.has_instruments(names)
         and every rank in findings.ranks { is_named(rank, names.size + bench.unknown.size) } {
+      listed = findings.ranks[..ranks_to_list(findings.ranks, top)]
       succeeds
         and result
           == opening(pack, bench)
-            + listing(findings.ranks, names + bench.unknown)
+            + listing(listed, names + bench.unknown)
             + summary(pack, limit, findings)
+            + not_shown_text(recipes_in(findings.ranks) - recipes_in(listed))
     }
   }
 
   cut = ranks_to_list(findings.ranks, top)
   var out = opening(pack, bench)
-  for rank in findings.ranks[..cut] { put_rank(edit out, pack, bench, rank) }
+  spec opened = out
+  for done, rank in findings.ranks[..cut] {
+    invariant every names: List<Name> {
+      if pack.has_instruments(names)
+          and every each in findings.ranks { is_named(each, names.size + bench.unknown.size) } {
+        out == opened + listing(findings.ranks[..done], names + bench.unknown)
+      }
+    }
 
+    put_rank(edit out, pack, bench, rank)
+  }
+
+  prove findings.ranks == findings.ranks[..cut] + findings.ranks[cut..]
+  prove recipes_in(findings.ranks[cut..])
+    == recipes_in(findings.ranks) - recipes_in(findings.ranks[..cut])
   out + summary(pack, limit, findings) + not_shown(findings.ranks[cut..])
 }
 
 // A tie is listed whole even if that goes past `top`, since any of its recipes could be the tray's.
 fn ranks_to_list(ranks: [Rank], top: Top?) -> Size {
+  claim result <= ranks.size
+
+  // Nothing is left out until `top` recipes are listed, and no rank is begun after that.
+  claim result == ranks.size or (top is some(n) and recipes_in(ranks[..result]) >= n)
+  claim if top is some(n) and result > 0 { recipes_in(ranks[..result - 1]) < n }
+
   wanted = top else return ranks.size
   var listed = 0
   for at, rank in ranks {
@@ -207,6 +258,8 @@ fn summary(pack: Pack, limit: Size, findings: Findings) -> Text {
 }
 
 fn not_shown(ranks: [Rank]) -> Text {
+  claim result == not_shown_text(recipes_in(ranks))
+
   count = ranks.sum(rank => rank.matches.size)
   if count == 0 { "" } else { "Not shown: {count.with_noun("recipe")}.\n" }
 }
