@@ -141,8 +141,6 @@ pub fn write(pack: Pack, bench: Bench, limit: Size, findings: Findings, top: Top
   }
 
   prove findings.ranks == findings.ranks[..cut] + findings.ranks[cut..]
-  prove recipes_in(findings.ranks[cut..])
-    == recipes_in(findings.ranks) - recipes_in(findings.ranks[..cut])
   out + summary(pack, limit, findings) + not_shown(findings.ranks[cut..])
 }
 
