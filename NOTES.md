@@ -68,6 +68,7 @@ tie can still run past the end of the screen.
 - `--top N` lists the N closest recipes, and any that tie with the last of them. It changes neither
   the search, the opening lines, the `Checked` line nor the exit code. If it leaves any out, a line
   such as `Not shown: 2 recipes.` comes right after the `Checked` line. N is a whole number, 1 or more.
+  One that's too large for a signed 64-bit integer is refused, as it is for `-d`.
 - An empty bench, a CSV file with no recipes, and a pack that would overwrite its recipes or its names
   file are refused.
 - An output that's a link, or a name such as /dev/stdout, is judged by the file that it leads to. So
