@@ -38,3 +38,44 @@ These follow README.md and NOTES.md, or neither rules them out, but they could h
 Three limits that the owner has already accepted are as described. Notes that begin `TRAYS TO REPAIR`
 are replaced by `pack -o`. An edited pack with a corrected checksum names the wrong recipe. And `KISKAÇ`
 isn't `Kıskaç`, though it now gets a hint.
+
+## 2027-01-08, at e8358c9
+**No bug was found.** This review looked where the one above didn't, and its six cases are still open.
+
+### What was tried, on the built program
+- 15,000 pairs of recipes and names files, many with stray quotes, commas or line breaks, or cut short,
+  against a reader written for this review. The 10,348 refusals named the right file, and the right line
+  where a row was at fault. The other 4,652 packs were decoded separately, and had the right names,
+  recipes, order of rarity and index. A search of each gave the right counts in its `Checked` line.
+- 144,273 Unicode characters as names, and 200,000 mixes of case and accents, against Python's case
+  folding. The same spellings matched, both in recipes and on the bench.
+- Typing at a terminal: Ctrl-D in the middle of a line, Ctrl-C, an arrow key, a hangup, a stop and a
+  resume, and the pack emptied meanwhile. Also a slow pipe that doesn't block.
+- 100 runs of `pack`, with 51 killed while saving, and a save that hit a limit on file size. Each left the
+  old pack or the new one, and no stray file outlasted the next run. Also file modes and odd paths.
+- 8,000 packs with changed bytes and a corrected checksum. None caused a panic or a hang.
+- UTF-16, semicolons, the two CSV files swapped, and other ways to write a quantity, such as
+  `4 Mosquito clamp` or `Mosquito clamp x 4`. Each was refused, or pointed out as an unknown name.
+- Hints for 20 lines among 100,000 Greek, Korean or Vietnamese names of 100 characters: about 0.5 s.
+
+Refusals for lack of permission weren't tried, since the review ran as root.
+
+### For the owner to decide
+These too follow README.md and NOTES.md, or neither rules them out.
+
+7. **The wrong file as the bench can take minutes, if the names file is large.** `find PACK recipes.csv`
+   takes each row for an unknown name, and looks for its hints. With 5,000 recipes in 175,000 rows, and
+   100,000 known names such as `Maker3 Mayo scissors curved 10 cm`, it was silent for 249 s, and then
+   gave no hint and found nothing. With just the 4,000 main names it took 2.5 s. README.md does say that
+   each unknown name is compared with every known one. Should hints stop after so many unknown names?
+8. **A second `--names` silently replaces the first.** Say a.csv has `Snap,Mosquito clamp`, and b.csv has
+   `Needle driver,Needle holder`. `pack demo/recipes.csv -o x --names a.csv --names b.csv` exits with 0,
+   and never opens a.csv. A complete Suture (Ward) tray with `4 x Snap` then finds no recipe, and is told
+   to check that spelling. Someone with a names file for each maker could do this. Should it be refused?
+9. **A CSV file that's cut short can be packed with no warning.** Take the rows `Minor,Probe,1`,
+   `Minor,Towel clip,12` and `Minor,Bone saw,1`, cut just after the `1` of `12`. One probe and one towel
+   clip are then an `Exact match` for Minor. Only the missing last line break shows the cut, and CSV
+   allows that. A cut between rows wouldn't show at all.
+10. **`pack -o` refuses a named pipe, and `-o >(command)`.** It exits with 3 and a clear message, and
+    nothing is lost. An earlier ticket says that writing to a pipe "works as before", but these failed
+    before it too, at c0e0ec6. `-o /dev/stdout | command` works.
