@@ -683,3 +683,94 @@ test "--top takes only a whole number from 1 up, and is in the help" with scenar
     expect run_command("find --help").stdout.contains("--top N")
   })
 }
+
+const ward_recipes = """
+  recipe,instrument,quantity
+  Suture (Ward),Needle holder,1
+  Suture (Ward),Adson forceps,1
+  Suture (Ward),Mosquito clamp,4
+  Suture (Ward),Towel clip,2
+  Suture (Ward),Mayo scissors,1
+  Suture (Plastics),Needle holder,1
+  Suture (Plastics),Adson forceps,1
+  Suture (Plastics),Mosquito clamp,4
+  Suture (Plastics),Towel clip,2
+  Suture (Plastics),Iris scissors,1
+  Skin Biopsy,Needle holder,1
+  Skin Biopsy,Adson forceps,1
+  Skin Biopsy,Mosquito clamp,2
+  Skin Biopsy,Towel clip,2
+  Skin Biopsy,Iris scissors,1
+  Skin Biopsy,Skin hook,1
+  Dressing,10 x 10 gauze,1
+  Dressing,Probe,1
+  Packing,2 x 2 gauze,2
+  Packing,4 x 4 gauze,2
+  Packing,Probe,1
+
+  """
+
+fn with_ward_pack(scene: fn()) {
+  with_tool(() => {
+    write_file("recipes.csv", ward_recipes)
+    write_file("a.csv", "name,instrument\nSnap,Mosquito clamp\n40117,Bone saw\n")
+    expect run_command("pack recipes.csv -o trays --names a.csv") == CommandResult {
+      stderr: "Packed 5 recipes and 11 instruments, indexed for up to 6 differences.\n",
+    }
+
+    scene()
+  })
+}
+
+test "a count with no x gets a hint that keeps it, and is still an unknown name" with scenarios {
+  bench = "Needle holder\nAdson forceps\n4 Mosquito clamp\n2 x Towel clip\nIris scissors\n"
+  expected = """
+    On the bench: 6 pieces
+    In no recipe, so check the spelling: 1 x 4 Mosquito clamp
+      Did you mean: Mosquito clamp
+      For a quantity, write: 4 x Mosquito clamp
+
+    4 differences
+      Skin Biopsy
+        remove 1 x 4 Mosquito clamp
+        add    1 x Skin hook
+        add    2 x Mosquito clamp
+
+    5 differences
+      Suture (Plastics)
+        remove 1 x 4 Mosquito clamp
+        add    4 x Mosquito clamp
+
+    Checked 2 of 5 recipes, and found 2 within 6 differences.
+
+    """
+  with_ward_pack(() => {
+    expect run_command("find trays", input: bench) == CommandResult { stdout: expected }
+  })
+}
+
+test "a count may be on either side of any known name, but has to be valid" with scenarios {
+  bench = "snap 4\n12 Towel clip\n0 Probe\nSkin hook x 2\n2 40117\n3 Skin hok\n"
+  expected = """
+    On the bench: 6 pieces
+    In no recipe, so check the spelling: 1 x snap 4
+      Did you mean: Mosquito clamp
+      For a quantity, write: 4 x Mosquito clamp
+    In no recipe, so check the spelling: 1 x 12 Towel clip
+      For a quantity, write: 12 x Towel clip
+    In no recipe, so check the spelling: 1 x 0 Probe
+      Did you mean: Probe
+    In no recipe, so check the spelling: 1 x Skin hook x 2
+    In no recipe, so check the spelling: 1 x 2 40117
+      Did you mean: Bone saw
+      For a quantity, write: 2 x Bone saw
+    In no recipe, so check the spelling: 1 x 3 Skin hok
+
+    Checked 0 of 5 recipes, and found none within 2 differences.
+
+    """
+  with_ward_pack(() => {
+    expect run_command("find trays -d 2", input: bench)
+      == CommandResult { exit_code: 1, stdout: expected }
+  })
+}
