@@ -113,3 +113,61 @@ test "the hints are those of a plain search" (typed: Letters, drawn: List<Drawn>
   if all.size > 5 { expected.push("and {all.size - 5} more") }
   expect hints_for("3 x {written(typed, Int(is_upper))}", in_recipes, name_rows) == expected
 }
+
+table Number | typed: Str   | quantity: Int? {
+  two        | "2"          | 2
+  padded     | "010"        | 10
+  largest    | "4294967295" | 4_294_967_295
+  zero       | "0"          | none
+  too_large  | "4294967296" | none
+  signed     | "+2"         | none
+}
+
+table Stem | text: Str {
+  pad      | "Pad"
+  pads     | "Pads"
+  hook     | "Skin hook"
+  code     | "40117"
+}
+
+// Known and unknown names have the same few parts, so one is often another with a number added.
+data Phrase { before: Number?, after: Number? }
+data Row { main: Phrase, other: Phrase, main_stem: Stem, is_in_recipe: Bool }
+
+fn Phrase.around(self, name: Str) -> Text {
+  [@before?.typed, name, @after?.typed].filter_map(part => part).join(" ")
+}
+
+test "a count that's typed beside a known name is in the last hint, with the main name" (
+  stem: Stem,
+  typed: Phrase,
+  rows: List<Row>,
+) {
+  var main_names = Map<Text, Text>()
+  var in_recipes: List<Text> = ["Unrelated"], name_rows = List<Text>()
+  line = typed.around(stem.text)
+  for row in rows {
+    main = row.main.around(row.main_stem.text)
+    other = row.other.around(stem.text)
+    if [main, other].any(name => name == line or main_names.has(name)) { continue }
+    main_names[main] = main
+    main_names[other] = main
+    name_rows.push("{other},{main}")
+    if row.is_in_recipe { in_recipes.push(other) }
+  }
+
+  var in_front = List<Text>(), behind = List<Text>()
+  counts = Number.all.map(number => (number.typed, number.quantity)) + [("40117", 40_117)]
+  for name, main in main_names {
+    for (number, valid) in counts {
+      quantity = valid else continue
+      hint = "For a quantity, write: {quantity} x {main}"
+      if line == "{number} {name}" { in_front.push(hint) }
+      if line == "{name} {number}" { behind.push(hint) }
+    }
+  }
+
+  printed = hints_for(line.upper_ascii().replace(" ", " \t"), in_recipes, name_rows)
+  spellings = printed.filter(hint => not hint.starts_with("For a quantity"))
+  expect printed == spellings + (in_front + behind).first_items(1)
+}
