@@ -21,7 +21,8 @@ tie can still run past the end of the screen.
 9. When `pack` refuses, every file is as it was.
 10. Which of its names an instrument goes by, on the bench or in a recipe, never changes the report.
 11. No name ever stands for two instruments.
-12. A hint never changes what's counted, and no known name is closer than the ones behind the hints.
+12. No hint, given or left out, changes what's counted, the recipes listed or the exit code. No known
+    name is closer than the ones behind the hints for a spelling.
 13. A recipe that's listed has all of its changes, with or without `--top`.
 14. The recipes listed and the number not shown add up to the number found.
 
@@ -61,6 +62,9 @@ tie can still run past the end of the screen.
   once case, extra spaces and invisible characters are set aside, so `ß` is two, like `SS`.
 - Each hinted instrument is printed once, by its main name, in order of name. After five, the rest
   are only counted.
+- An unknown name that's a valid quantity, a space and a known name, or failing that the other way
+  round, also gets `For a quantity, write: 4 x Mosquito clamp`, after its `Did you mean` lines. That
+  has the main name, and the number with no leading zeros. It's given even if another name is closer.
 - A bench line that's a whole known name, such as `1 x 2 forceps`, is one of that instrument. If it
   could also be a quantity of another known name, it's refused, unless both readings are one piece of
   the same instrument.

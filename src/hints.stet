@@ -1,9 +1,9 @@
 // Finds the instruments that an unknown name may have been meant for.
 import ./catalogs { KnownName }
 import ./edits { Alphabet, Character, distance }
-import ./fields { Name }
+import ./fields { Name, Problem }
 import ./packs { Pack }
-import ./trays { Instrument }
+import ./trays { Instrument, Item }
 
 // A known name, and the instrument that it stands for.
 data Word { characters: List<Character>, instrument: Instrument }
@@ -118,4 +118,17 @@ pub fn find(pack: Pack, unknown: [Name]) -> Map<Text, List<Instrument>> {
   }
 
   hints
+}
+
+fn item_of(pack: Pack, number: Str, typed: Str) -> Item? {
+  quantity = fields.parse_quantity(number) catch Problem(_) { return none }
+  name = fields.parse_name(typed) catch Problem(_) { return none }
+  Item { instrument: try pack.find_instrument(name), quantity }
+}
+
+// Reads a name such as "4 Snap", or failing that "Snap 4", as some pieces of a known instrument.
+pub fn as_quantity(pack: Pack, unknown: Name) -> Item? {
+  (first, after_first) = unknown.text.cut(' ')
+  (before_last, last) = unknown.text.cut_last(' ')
+  item_of(pack, first, try after_first) else item_of(pack, try last, before_last)
 }

@@ -175,6 +175,10 @@ fn opening(pack: Pack, bench: Bench) -> Text {
     if hinted.get(name.key) is some(meant) {
       out.add("In no recipe, so check the spelling: {item.quantity} x {name.text}\n")
       put_hints(edit out, pack, meant)
+      if hints.as_quantity(pack, name) is some(counted) {
+        main_name = pack.instrument_name(counted.instrument)
+        out.add("  For a quantity, write: {counted.quantity} x {main_name}\n")
+      }
     } else {
       out.add("In no recipe: {item.quantity} x {name.text}\n")
     }
