@@ -774,3 +774,34 @@ test "a count may be on either side of any known name, but has to be valid" with
       == CommandResult { exit_code: 1, stdout: expected }
   })
 }
+
+test "a second names file is refused, and doesn't replace the first" with scenarios {
+  with_ward_pack(() => {
+    write_file("b.csv", "name,instrument\nNeedle driver,Needle holder\n")
+    before = all_files()
+    refused = run_command("pack recipes.csv -o trays --names a.csv --names b.csv")
+    expect refused.exit_code == 2 and refused.stdout == ""
+    expect refused.stderr.contains("--names was given twice")
+    expect all_files() == before
+  })
+}
+
+test "no option may be given twice, however it's spelled, and no operand is spare" with scenarios {
+  (command, message) = each(
+    ("pack recipes.csv -o new --names a.csv --names=a.csv", "--names was given twice"),
+    ("pack recipes.csv -o new -o trays", "--out was given twice"),
+    ("pack -o new recipes.csv --out other", "--out was given twice"),
+    ("pack recipes.csv -o new --differences 2 -d3", "--differences was given twice"),
+    ("pack recipes.csv a.csv -o new", "too many arguments"),
+    ("find trays --top 3 --top 1", "--top was given twice"),
+    ("find trays -d 2 --differences 2", "--differences was given twice"),
+    ("find trays a.csv recipes.csv", "too many arguments"),
+  )
+
+  with_ward_pack(() => {
+    before = all_files()
+    refused = run_command(command, input: "Probe\n")
+    expect refused.exit_code == 2 and refused.stdout == "" and refused.stderr.contains(message)
+    expect all_files() == before
+  })
+}
