@@ -25,6 +25,7 @@ tie can still run past the end of the screen.
     name is closer than the ones behind the hints for a spelling.
 13. A recipe that's listed has all of its changes, with or without `--top`.
 14. The recipes listed and the number not shown add up to the number found.
+15. No file named on the command line is silently ignored.
 
 ## Other rules
 - Names of recipes and instruments match whatever their case, extra spaces and invisible characters,
@@ -73,6 +74,7 @@ tie can still run past the end of the screen.
   the search, the opening lines, the `Checked` line nor the exit code. If it leaves any out, a line
   such as `Not shown: 2 recipes.` comes right after the `Checked` line. N is a whole number, 1 or more.
   One that's too large for a signed 64-bit integer is refused, as it is for `-d`.
+- An option that's given twice is refused even if its values match. The message has its long name.
 - An empty bench, a CSV file with no recipes, and a pack that would overwrite its recipes or its names
   file are refused.
 - An output that's a link, or a name such as /dev/stdout, is judged by the file that it leads to. So

@@ -165,7 +165,7 @@ fn report_error(exit_code: u8, message: Str) -> u8 {
 }
 
 fn main() -> u8 {
-  command = cli.read<Command>("tray") catch e { return cli.report(e) }
+  command = cli.read<Command>("tray", reject_repeats: true) catch e { return cli.report(e) }
   run(command) catch failure {
     match failure {
       :bad_input(message) => report_error(2, message)
