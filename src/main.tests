@@ -805,3 +805,43 @@ test "no option may be given twice, however it's spelled, and no operand is spar
     expect all_files() == before
   })
 }
+
+test "a slip in a name that looks like a quantity gets a hint, and still counts as ten"
+    with scenarios {
+  expected = """
+    On the bench: 21 pieces
+    In no recipe, so check the spelling: 10 x 10 gauze
+      For one piece, write: 1 x 10 x 10 gauze
+    In no recipe, so check the spelling: 10 x 10 gauz
+      For one piece, write: 1 x 10 x 10 gauze
+
+    Checked 0 of 5 recipes, and found none within 6 differences.
+
+    """
+  with_ward_pack(() => {
+    expect run_command("find trays", input: "10 × 10 gauze\nProbe\n10 x 10 gauz\n")
+      == CommandResult { exit_code: 1, stdout: expected }
+  })
+}
+
+test "a whole line is compared as it was typed, and not with its name's total" with scenarios {
+  bench = "3 x 3 gauze\n3 x 3 gauze\n2 x Prob\n1 x 4 x 4 gauz\n8 x 8 sponge\n"
+  expected = """
+    On the bench: 17 pieces
+    In no recipe, so check the spelling: 6 x 3 gauze
+      For one piece, write: 1 x 2 x 2 gauze
+      For one piece, write: 1 x 4 x 4 gauze
+    In no recipe, so check the spelling: 2 x Prob
+      Did you mean: Probe
+    In no recipe, so check the spelling: 1 x 4 x 4 gauz
+      Did you mean: 4 x 4 gauze
+    In no recipe, so check the spelling: 8 x 8 sponge
+
+    Checked 0 of 5 recipes, and found none within 2 differences.
+
+    """
+  with_ward_pack(() => {
+    expect run_command("find trays -d 2", input: bench)
+      == CommandResult { exit_code: 1, stdout: expected }
+  })
+}
