@@ -4,7 +4,7 @@ import ./catalogs
 import ./report
 import ./search
 
-// Returns the lines that are printed under the opening line for an unknown name.
+// Returns the lines that are printed under the opening lines for unknown names.
 fn hints_for(typed: Str, in_recipes: [Text], name_rows: [Text] = []) -> List<Text> {
   recipes = "recipe,instrument,quantity\n" + in_recipes.map(name => "Set,{name},1\n").join("")
   names = aliases.parse("name,instrument\n" + name_rows.join("\n"))
@@ -71,7 +71,7 @@ fn slipped(take letters: List<Letter>, slips: [Slip]) -> List<Letter> {
 fn written(letters: [Letter], way: Int) -> Text { letters.map(letter => letter.ways[way]).join("") }
 
 // Wagner and Fischer's table, a row at a time.
-fn plain_distance(a: [Letter], b: [Letter]) -> Int {
+fn plain_distance<T: Equal>(a: [T], b: [T]) -> Int {
   var above = List.filled_by(b.size + 1, at => at)
   for i, x in a {
     var row: List<Int> = [i + 1]
@@ -83,6 +83,17 @@ fn plain_distance(a: [Letter], b: [Letter]) -> Int {
   }
 
   above[b.size]
+}
+
+// For each known name, `known` has how many edits it needs, and its instrument's main name.
+fn plain_hints(lead: Str, character_count: Int, known: [(Int, Text)]) -> List<Text> {
+  fewest = known.map(((needed, _)) => needed).min() else 0
+  allowed = if character_count < 5 { 1 } else { 2 }
+  meant = known.filter(((needed, _)) => needed == fewest and needed <= allowed)
+  all = Set.of(meant.map(((_, main)) => main)).keys().sorted_by(main => main.lower_ascii())
+  var lines = all.first_items(5).map(main => "{lead} {main}")
+  if all.size > 5 { lines.push("and {all.size - 5} more") }
+  lines
 }
 
 test "the hints are those of a plain search" (typed: Letters, drawn: List<Drawn>, is_upper: Bool) {
@@ -98,19 +109,8 @@ test "the hints are those of a plain search" (typed: Letters, drawn: List<Drawn>
     if instrument.is_in_recipe { in_recipes.push(written(other, 0)) }
   }
 
-  fewest = main_names.keys().map(name => plain_distance(typed, name)).min() else 0
-  allowed = if typed.size < 5 { 1 } else { 2 }
-  meant = main_names.filter_map((name, main) => {
-    if fewest <= allowed and plain_distance(typed, name) == fewest {
-      written(main, 0)
-    } else {
-      none
-    }
-  })
-
-  all = Set.of(meant).keys().sorted()
-  var expected = all.first_items(5).map(name => "Did you mean: {name}")
-  if all.size > 5 { expected.push("and {all.size - 5} more") }
+  known = main_names.map((name, main) => (plain_distance(typed, name), written(main, 0)))
+  expected = plain_hints("Did you mean:", typed.size, known)
   expect hints_for("3 x {written(typed, Int(is_upper))}", in_recipes, name_rows) == expected
 }
 
@@ -170,4 +170,61 @@ test "a count that's typed beside a known name is in the last hint, with the mai
   printed = hints_for(line.upper_ascii().replace(" ", " \t"), in_recipes, name_rows)
   spellings = printed.filter(hint => not hint.starts_with("For a quantity"))
   expect printed == spellings + (in_front + behind).first_items(1)
+}
+
+table Start | text: Str {
+  bare      | ""
+  one       | "1 x "
+  two       | "2 x "
+  ten       | "10 x "
+  joined    | "2x "
+  symbol    | "10 × "
+}
+
+data Entry { start: Start, stem: Stem }
+
+fn Entry.text(self) -> Text { "{@start.text}{@stem.text}" }
+
+fn plain_hints_for(lead: Str, typed: Str, main_names: Map<Text, Text>) -> List<Text> {
+  characters = typed.lower_ascii().char_list()
+  plain_hints(lead, characters.size, main_names.map((name, main) => {
+    (plain_distance(characters, name.lower_ascii().char_list()), main)
+  }))
+}
+
+test "a name's first line gets hints as a whole, if it had a quantity" (
+  rows: List<(Entry, Entry)>,
+  entries: List<Entry>,
+) {
+  var main_names = Map<Text, Text>(), name_rows = List<Text>()
+  for (other, main) in rows {
+    if [main, other].any(name => main_names.has(name.text())) { continue }
+    main_names[main.text()] = main.text()
+    main_names[other.text()] = main.text()
+    name_rows.push("{other.text()},{main.text()}")
+  }
+
+  var bench = "", seen = Set<Stem>(), expected = List<Text>()
+  for entry in entries {
+    if main_names.has(entry.text()) or main_names.has(entry.stem.text) { continue }
+    bench.add("{entry.text().upper_ascii().replace(" ", "  ")}\n")
+    if seen.has(entry.stem) { continue }
+    seen.add(entry.stem)
+    expected += plain_hints_for("Did you mean:", entry.stem.text, main_names)
+    if entry.start != :bare {
+      expected += plain_hints_for("For one piece, write: 1 x", entry.text(), main_names)
+    }
+  }
+
+  expect hints_for(bench, ["Unrelated"], name_rows) == expected
+}
+
+test "a whole line's hints come last, and are cut after five of their own" {
+  sizes = List.filled_by(7, at => "{at + 3} x 2 pad")
+  alike = List.filled_by(6, at => "{at + 3} pad")
+  expect hints_for("1 x 2 pad", sizes + alike + ["Pad"])
+    == alike[..5].map(name => "Did you mean: {name}")
+      + ["and 1 more", "For a quantity, write: 2 x Pad"]
+      + sizes[..5].map(name => "For one piece, write: 1 x {name}")
+      + ["and 2 more"]
 }
