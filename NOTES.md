@@ -66,6 +66,9 @@ tie can still run past the end of the screen.
 - An unknown name that's a valid quantity, a space and a known name, or failing that the other way
   round, also gets `For a quantity, write: 4 x Mosquito clamp`, after its `Did you mean` lines. That
   has the main name, and the number with no leading zeros. It's given even if another name is closer.
+- If an unknown name's first line gave it a quantity, that whole line gets hints too, by the same rule
+  as a name. They come last, as `For one piece, write: 1 x 10 x 10 gauze`, with their own cut after
+  five, and may repeat an instrument that's hinted above. The name's later lines aren't compared.
 - A bench line that's a whole known name, such as `1 x 2 forceps`, is one of that instrument. If it
   could also be a quantity of another known name, it's refused, unless both readings are one piece of
   the same instrument.

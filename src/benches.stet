@@ -11,10 +11,12 @@ const line_breaks = ["\r\n", "\r", "\u{b}", "\u{c}", "\u{85}", "\u{2028}", "\u{2
 
 // Instruments that are in no recipe are the rarest of all, so they're numbered after the pack's.
 // `unknown` has their names, in that order. One that's only in the names file goes there too, by
-// its main name.
-pub data Bench { tray: Tray, unknown: List<Name> }
+// its main name. If an unknown name's first line gave it a quantity, `whole_lines` has all of that
+// line, by the name's key, since it may be a slip for a name such as "10 x 10 gauze".
+pub data Bench { tray: Tray, unknown: List<Name>, whole_lines: Map<Text, Name> }
 
-data Line { quantity: Quantity, name: Name }
+// `whole` is all of the line, if it has more than the name.
+data Line { quantity: Quantity, name: Name, whole: Name? = none }
 
 spec fn starts_with_digit(text: Str) -> Bool { text.size > 0 and '0' <= text[0] <= '9' }
 
@@ -49,7 +51,7 @@ fn parse_line(pack: Pack, typed: Str) -> Line {
         and tidy.text == "{count} x {after_x}"
         and pack.find_instrument(tidy) returns none
         and fields.parse_name(after_x) returns counted {
-      succeeds and result == Line { quantity: count, name: counted }
+      succeeds and result == Line { quantity: count, name: counted, whole: tidy }
     }
   }
 
@@ -60,7 +62,7 @@ fn parse_line(pack: Pack, typed: Str) -> Line {
 
   // Some names look as if they had a quantity, such as "1 x 2 toothed forceps".
   instrument = pack.find_instrument(whole)
-    else return Line { quantity: fields.parse_quantity(quantity), name }
+    else return Line { quantity: fields.parse_quantity(quantity), name, whole }
 
   // If "1 x 2 Adson" and "2 Adson" are names for one instrument, the two readings agree.
   if pack.find_instrument(name) is some(counted)
@@ -124,7 +126,12 @@ pub spec fn Bench.is_total_of(self, lines: [Str], pack: Pack) -> Bool {
   }
 }
 
-fn parse_item(pack: Pack, typed: Str, edit unknown: Register) -> Item {
+fn parse_item(
+  pack: Pack,
+  typed: Str,
+  edit unknown: Register,
+  edit whole_lines: Map<Text, Name>,
+) -> Item {
   proved require unknown.has_only_main_names()
   claim unknown.has_only_main_names()
   claim every names: List<Name> {
@@ -142,7 +149,11 @@ fn parse_item(pack: Pack, typed: Str, edit unknown: Register) -> Item {
   instrument = match pack.find_instrument(line.name) {
     some(known) if known <= pack.used_count => known
     some(known) => first_unknown + unknown.add(Name(pack.instrument_name(known)))
-    none => first_unknown + unknown.add(line.name)
+    none => {
+      is_first = not unknown.by_key.has(line.name.key)
+      if is_first and line.whole is some(whole) { whole_lines[line.name.key] = whole }
+      first_unknown + unknown.add(line.name)
+    }
   }
 
   Item { instrument, quantity: line.quantity }
@@ -179,7 +190,7 @@ fn parse_lines(pack: Pack, lines: [Str]) -> Bench {
     }
   }
 
-  var totals = Map<Size, Quantity>(), unknown = Register()
+  var totals = Map<Size, Quantity>(), unknown = Register(), whole_lines = Map<Text, Name>()
   spec var seen = List<Item>()
   for at, typed in lines {
     invariant unknown.has_only_main_names()
@@ -198,7 +209,7 @@ fn parse_lines(pack: Pack, lines: [Str]) -> Bench {
 
     if typed.is_blank() { continue }
     {
-      item = parse_item(pack, typed, edit unknown)
+      item = parse_item(pack, typed, edit unknown, edit whole_lines)
       fields.tally(edit totals, item.instrument, item.quantity)
       spec seen = seen + [item]
     } catch Problem(problem) {
@@ -213,7 +224,7 @@ fn parse_lines(pack: Pack, lines: [Str]) -> Bench {
     fields.total_is_kept(totals, instrument, items, instrument)
   }
 
-  Bench { tray: Tray(items), unknown: unknown.names }
+  Bench { tray: Tray(items), unknown: unknown.names, whole_lines }
 }
 
 // Decodes the input, with an LF for each line break, and no invisible characters.

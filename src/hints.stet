@@ -5,6 +5,13 @@ import ./fields { Name, Problem }
 import ./packs { Pack }
 import ./trays { Instrument, Item }
 
+// What one unknown name may have been meant for. The lists are in order of name.
+pub data Hints {
+  spellings: List<Instrument>,  // the closest to the name
+  counted: Item?,               // the name read as a quantity with no x
+  one_piece: List<Instrument>,  // the closest to the name's whole line, quantity and all
+}
+
 // A known name, and the instrument that it stands for.
 data Word { characters: List<Character>, instrument: Instrument }
 
@@ -91,8 +98,8 @@ fn in_order_of_name(pack: Pack, sets: [Set<Instrument>]) -> List<Instrument> {
   keyed.map(((_, instrument)) => instrument)
 }
 
-// Returns the instruments to suggest for each of the unknown names, by its key.
-pub fn find(pack: Pack, unknown: [Name]) -> Map<Text, List<Instrument>> {
+// Returns the closest instruments to each of the unknown names, by its key.
+fn closest_to_each(pack: Pack, unknown: [Name]) -> Map<Text, List<Instrument>> {
   claim every names: List<Name> {
     if pack.has_instruments(names) {
       succeeds and every _, meant in result {
@@ -127,8 +134,24 @@ fn item_of(pack: Pack, number: Str, typed: Str) -> Item? {
 }
 
 // Reads a name such as "4 Snap", or failing that "Snap 4", as some pieces of a known instrument.
-pub fn as_quantity(pack: Pack, unknown: Name) -> Item? {
+fn as_quantity(pack: Pack, unknown: Name) -> Item? {
   (first, after_first) = unknown.text.cut(' ')
   (before_last, last) = unknown.text.cut_last(' ')
   item_of(pack, first, try after_first) else item_of(pack, try last, before_last)
+}
+
+// Returns the hints for each of the unknown names, by its key. `whole_lines` is the bench's.
+pub fn find(pack: Pack, unknown: [Name], whole_lines: Map<Text, Name>) -> Map<Text, Hints> {
+  lines = unknown.filter_map(name => whole_lines.get(name.key))
+  meant = closest_to_each(pack, unknown + lines)
+  var found = Map<Text, Hints>()
+  for name in unknown {
+    found[name.key] = Hints {
+      spellings: meant[name.key],
+      counted: as_quantity(pack, name),
+      one_piece: if whole_lines.get(name.key) is some(line) { meant[line.key] } else { [] },
+    }
+  }
+
+  found
 }

@@ -4,7 +4,7 @@ part proofs/report
 import ./benches { Bench }
 import ./catalogs { Catalog }
 import ./fields { Name }
-import ./hints
+import ./hints { Hints }
 import ./packs { Pack }
 import ./search { Findings, Match, Rank }
 import ./trays { Instrument, Item }
@@ -167,7 +167,8 @@ fn opening(pack: Pack, bench: Bench) -> Text {
     if pack.has_instruments(names) { succeeds }
   }
 
-  hinted = hints.find(pack, bench.unknown.filter(name => pack.find_instrument(name) is none))
+  unknown = bench.unknown.filter(name => pack.find_instrument(name) is none)
+  hinted = hints.find(pack, unknown, bench.whole_lines)
   pieces = bench.tray.piece_count().with_noun("piece")
   var out = "On the bench: {pieces}\n"
   for item in reverse bench.tray.items {
@@ -175,10 +176,6 @@ fn opening(pack: Pack, bench: Bench) -> Text {
     if hinted.get(name.key) is some(meant) {
       out.add("In no recipe, so check the spelling: {item.quantity} x {name.text}\n")
       put_hints(edit out, pack, meant)
-      if hints.as_quantity(pack, name) is some(counted) {
-        main_name = pack.instrument_name(counted.instrument)
-        out.add("  For a quantity, write: {counted.quantity} x {main_name}\n")
-      }
     } else {
       out.add("In no recipe: {item.quantity} x {name.text}\n")
     }
@@ -187,9 +184,19 @@ fn opening(pack: Pack, bench: Bench) -> Text {
   out
 }
 
-fn put_hints(edit out: Text, pack: Pack, meant: [Instrument]) {
+fn put_hints(edit out: Text, pack: Pack, meant: Hints) {
+  put_names(edit out, pack, "Did you mean:", meant.spellings)
+  if meant.counted is some(item) {
+    name = pack.instrument_name(item.instrument)
+    out.add("  For a quantity, write: {item.quantity} x {name}\n")
+  }
+
+  put_names(edit out, pack, "For one piece, write: 1 x", meant.one_piece)
+}
+
+fn put_names(edit out: Text, pack: Pack, lead: Str, meant: [Instrument]) {
   for instrument in meant.first_items(max_hints) {
-    out.add("  Did you mean: {pack.instrument_name(instrument)}\n")
+    out.add("  {lead} {pack.instrument_name(instrument)}\n")
   }
 
   if meant.size > max_hints {
