@@ -35,6 +35,16 @@ expect_exit 0 "$PROGRAM" pack recipes.csv -o /dev/stdout
 cmp out trays
 expect_exit 0 "$PROGRAM" pack recipes.csv -o /dev/null
 
+# A pack isn't added to the end of another.
+cp trays old.pack
+expect_exit 2 sh -c '"$0" pack recipes.csv -o /dev/stdout >> old.pack' "$PROGRAM"
+expect_text err '/dev/stdout: the pack would be added to a file'
+cmp old.pack trays
+
+# The summary is left out if it would end up in the pack.
+expect_exit 0 sh -c '"$0" pack recipes.csv -o /dev/stdout > new.pack 2>&1' "$PROGRAM"
+cmp new.pack trays
+
 # A file that isn't a pack is left alone, however it's reached.
 cp recipes.csv master.csv
 ln -s master.csv link
