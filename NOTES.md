@@ -26,6 +26,7 @@ tie can still run past the end of the screen.
 13. A recipe that's listed has all of its changes, with or without `--top`.
 14. The recipes listed and the number not shown add up to the number found.
 15. No file named on the command line is silently ignored.
+16. When `pack` exits with 0, the pack that it wrote is undamaged.
 
 ## Other rules
 - Names of recipes and instruments match whatever their case, extra spaces and invisible characters,
@@ -83,4 +84,11 @@ tie can still run past the end of the screen.
 - An output that's a link, or a name such as /dev/stdout, is judged by the file that it leads to. So
   `-o /dev/stdout >> notes.txt` is refused, if that file has notes in it.
 - A nonempty output that can't be read might not be a pack, so it's left alone, with exit code 3.
-- `pack` prints its summary to standard error, so the pack itself can go to /dev/stdout.
+- `pack` prints its summary to standard error, so the pack itself can go to /dev/stdout. If standard
+  error goes to the same file or pipe as the pack, the summary is left out. A terminal still gets it.
+- A pack is never written through standard output or standard error to a nonempty ordinary file, by
+  any name for that stream, with `>>` or with `<>`. That's refused with exit code 2.
+- If standard error goes to the output, and that's a nonempty ordinary file, a `pack` that fails gives
+  only its exit code, since a message would change the file. A mistake in the command line is still
+  printed, since the output isn't known yet.
+- If a stream's file holds more than the pack once it's written, `pack` exits with 3.

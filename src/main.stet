@@ -71,6 +71,43 @@ fn may_overwrite(path: Path) -> Bool {
   io.open(path).read_exact(0, packs.magic.size) is some(start) and start == packs.magic.bytes
 }
 
+// A save to a link such as /dev/stdout writes to that stream, and doesn't replace its file.
+fn is_stream(path: Path) -> Bool {
+  io.stat_no_follow(path)?.kind == :link
+    and (io.is_same_file(path, "/dev/stdout") or io.is_same_file(path, "/dev/stderr"))
+}
+
+// Whether messages end up in this file or pipe. A terminal doesn't count, since it keeps no pack.
+fn gets_messages(path: Path) -> Bool {
+  io.is_same_file(path, "/dev/stderr") and io.stat(path)?.kind != :char_device
+}
+
+// Returns none unless it's an ordinary file.
+fn file_size(path: Path) -> Int? {
+  stat = try io.stat(path)
+  if stat.kind == :file { stat.size } else { none }
+}
+
+fn save_pack(path: Path, name: Str, pack: [u8]) {
+  if not may_overwrite(path) {
+    reason = "it isn't a pack, so it wasn't replaced. Remove it or choose another name"
+    fail Failure.bad_input("{name}: {reason}")
+  }
+
+  is_streamed = is_stream(path)
+  if is_streamed and file_size(path) is some(size) and size > 0 {
+    reason = "the pack would be added to a file that isn't empty. To replace it, name it after -o"
+    fail Failure.bad_input("{name}: {reason}")
+  }
+
+  io.save(path, pack)
+
+  // A stream needn't be at the start of its empty file, and other programs may be writing to it.
+  if is_streamed and file_size(path) is some(size) and size != pack.size {
+    fail Failure.write_failed("{name}: the pack is damaged, since its file has other bytes too")
+  }
+}
+
 fn read_names(file: cli.File?) -> Register {
   names = file else return Register()
   aliases.parse(read_file(names)) catch BadLine(mistake) {
@@ -106,12 +143,9 @@ fn pack_recipes(recipes: cli.File, options: PackOptions) -> u8 {
   {
     protect_input(recipes, options.out)
     if options.names is some(names) { protect_input(names, options.out) }
-    if not may_overwrite(options.out.path()) {
-      reason = "it isn't a pack, so it wasn't replaced. Remove it or choose another name"
-      fail Failure.bad_input("{options.out.text()}: {reason}")
-    }
-
-    io.save(options.out.path(), pack)
+    is_quiet = gets_messages(options.out.path())
+    save_pack(options.out.path(), options.out.text(), pack)
+    if is_quiet { return 0 }
   } catch io.Error(e) {
     fail Failure.write_failed("{e.unquoted()}")
   }
@@ -160,16 +194,24 @@ fn run(command: Command) -> u8 {
   }
 }
 
-fn report_error(exit_code: u8, message: Str) -> u8 {
-  io.report(exit_code, "tray: {system.unquoted_line(message)}")
+// After `>> old.pack 2>&1`, even a refusal's message would damage the pack.
+fn would_message_spoil_output(command: Command) -> Bool {
+  :pack(_, options) = command else return false
+  gets_messages(options.out.path()) and file_size(options.out.path()) is some(size) and size > 0
 }
 
 fn main() -> u8 {
   command = cli.read<Command>("tray", reject_repeats: true) catch e { return cli.report(e) }
+
+  // An output that can't be looked at is reported when `pack` comes to save it.
+  is_silent = would_message_spoil_output(command) catch io.Error(_) { false }
   run(command) catch failure {
-    match failure {
-      :bad_input(message) => report_error(2, message)
-      :write_failed(message) => report_error(3, message)
+    (exit_code, message) = match failure {
+      :bad_input(text) => (u8(2), text)
+      :write_failed(text) => (u8(3), text)
     }
+
+    if is_silent { return exit_code }
+    io.report(exit_code, "tray: {system.unquoted_line(message)}")
   }
 }
