@@ -845,3 +845,24 @@ test "a whole line is compared as it was typed, and not with its name's total" w
       == CommandResult { exit_code: 1, stdout: expected }
   })
 }
+
+test "only the first 100 unknown names get hints, and the rest are still counted" with scenarios {
+  codes = List.filled_by(99, at => "Q{at + 1}")
+  bench = "40117\n{codes.join("\n")}\nQ1\nProb\n4 Snap\nProbe\n"
+  expected = "On the bench: 104 pieces\nIn no recipe: 1 x Bone saw\n"
+    + "In no recipe, so check the spelling: 2 x Q1\n"
+    + codes[1..].map(code => "In no recipe, so check the spelling: 1 x {code}\n").join("")
+    + """
+      In no recipe, so check the spelling: 1 x Prob
+        Did you mean: Probe
+      In no recipe, so check the spelling: 1 x 4 Snap
+      No hints after the first 100 unknown names.
+
+      Checked 0 of 5 recipes, and found none within 6 differences.
+
+      """
+  with_ward_pack(() => {
+    expect run_command("find trays", input: bench)
+      == CommandResult { exit_code: 1, stdout: expected }
+  })
+}
