@@ -5,6 +5,9 @@ import ./fields { Name, Problem }
 import ./packs { Pack }
 import ./trays { Instrument, Item }
 
+// How many of a bench's unknown names get hints.
+pub const max_names = 100
+
 // What one unknown name may have been meant for. The lists are in order of name.
 pub data Hints {
   spellings: List<Instrument>,  // the closest to the name
@@ -100,6 +103,8 @@ fn in_order_of_name(pack: Pack, sets: [Set<Instrument>]) -> List<Instrument> {
 
 // Returns the closest instruments to each of the unknown names, by its key.
 fn closest_to_each(pack: Pack, unknown: [Name]) -> Map<Text, List<Instrument>> {
+  // Each is compared with every known name. A name and its whole line are two.
+  proved require unknown.size <= 2 * max_names
   claim every names: List<Name> {
     if pack.has_instruments(names) {
       succeeds and every _, meant in result {

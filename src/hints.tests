@@ -4,16 +4,19 @@ import ./catalogs
 import ./report
 import ./search
 
-// Returns the lines that are printed under the opening lines for unknown names.
-fn hints_for(typed: Str, in_recipes: [Text], name_rows: [Text] = []) -> List<Text> {
+fn opening_lines(typed: Str, in_recipes: [Text], name_rows: [Text]) -> List<Text> {
   recipes = "recipe,instrument,quantity\n" + in_recipes.map(name => "Set,{name},1\n").join("")
   names = aliases.parse("name,instrument\n" + name_rows.join("\n"))
   file = packs.encode(catalogs.parse(recipes, names), 0)
   pack = packs.open(file)
   bench = benches.parse(pack, typed)
   printed = report.write(pack, bench, 0, search.find(pack, bench.tray, 0))
-  printed.cut_text("\n\n").0
-    .lines()
+  printed.cut_text("\n\n").0.lines().map(line => "{line}")
+}
+
+// Returns the lines that are printed under the opening lines for unknown names.
+fn hints_for(typed: Str, in_recipes: [Text], name_rows: [Text] = []) -> List<Text> {
+  opening_lines(typed, in_recipes, name_rows)
     .filter_map(line => line.strip_prefix("  "))
     .map(line => "{line}")
 }
@@ -227,4 +230,41 @@ test "a whole line's hints come last, and are cut after five of their own" {
       + ["and 1 more", "For a quantity, write: 2 x Pad"]
       + sizes[..5].map(name => "For one piece, write: 1 x {name}")
       + ["and 2 more"]
+}
+
+table Typed  | line: Str          | shown: Str     | quantity: Int | hint: Str? {
+  known      | "Probe"            | "Probe"        | 1             | none
+  unused     | "40117"            | "Bone saw"     | 1             | none
+  far        | "Spork"            | "Spork"        | 1             | none
+  misspelled | "Prob"             | "Prob"         | 1             | "Did you mean: Probe"
+  counted    | "12 Probe"         | "12 Probe"     | 1             | "For a quantity, write: 12 x Probe"
+  ten        | "10 x 10 gauz"     | "10 gauz"      | 10            | "For one piece, write: 1 x 10 x 10 gauze"
+  one        | "1 x 10 x 10 gauz" | "10 x 10 gauz" | 1             | "Did you mean: 10 x 10 gauze"
+}
+
+type NearLimit = Int where 96 <= it <= 101
+
+test "just the first 100 different unknown names get hints of any kind, and all are pointed out" (
+  filler_count: NearLimit,
+  drawn: List<Typed>,
+) {
+  fillers = List.filled_by(filler_count, at => "Q{at}")
+  var expected: List<Text> = [
+    "On the bench: {filler_count + drawn.sum(typed => typed.quantity)} pieces",
+  ]
+
+  expected += fillers.map(name => "In no recipe, so check the spelling: 1 x {name}")
+  var unknown_count: Int = filler_count
+  for typed in Set.of(drawn) {
+    total = drawn.count(other => other == typed) * typed.quantity
+    if typed == :unused { expected.push("In no recipe: {total} x {typed.shown}") }
+    if typed is :known | :unused { continue }
+    expected.push("In no recipe, so check the spelling: {total} x {typed.shown}")
+    unknown_count += 1
+    if unknown_count <= 100 and typed.hint is some(hint) { expected.push("  {hint}") }
+  }
+
+  if unknown_count > 100 { expected.push("No hints after the first 100 unknown names.") }
+  bench = (fillers + drawn.map(typed => "{typed.line}")).join("\n")
+  expect opening_lines(bench, ["Probe", "10 x 10 gauze"], ["40117,Bone saw"]) == expected
 }

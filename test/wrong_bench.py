@@ -42,7 +42,10 @@ def main():
     packed, _ = run("pack", "recipes.csv", "-o", "trays", "--names", "names.csv")
     assert packed.returncode == 0, packed
 
-    check("recipes.csv")
+    write("slips.txt", (f"2 x {name}s" for name, _ in names))
+    for bench in ["recipes.csv", "names.csv", "slips.txt"]:
+        check(bench)
+        check(bench, "-d", "7")  # This is more than the index allows for.
 
 
 main()
