@@ -70,6 +70,9 @@ tie can still run past the end of the screen.
 - If an unknown name's first line gave it a quantity, that whole line gets hints too, by the same rule
   as a name. They come last, as `For one piece, write: 1 x 10 x 10 gauze`, with their own cut after
   five, and may repeat an instrument that's hinted above. The name's later lines aren't compared.
+- Only the first 100 different unknown names on the bench get hints of any kind. An instrument that's
+  only in the names file isn't one of them. If there are more, the opening lines end with
+  `No hints after the first 100 unknown names.`
 - A bench line that's a whole known name, such as `1 x 2 forceps`, is one of that instrument. If it
   could also be a quantity of another known name, it's refused, unless both readings are one piece of
   the same instrument.

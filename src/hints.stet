@@ -145,12 +145,13 @@ fn as_quantity(pack: Pack, unknown: Name) -> Item? {
   item_of(pack, first, try after_first) else item_of(pack, try last, before_last)
 }
 
-// Returns the hints for each of the unknown names, by its key. `whole_lines` is the bench's.
+// Returns the hints for each of the first unknown names, by its key. `whole_lines` is the bench's.
 pub fn find(pack: Pack, unknown: [Name], whole_lines: Map<Text, Name>) -> Map<Text, Hints> {
-  lines = unknown.filter_map(name => whole_lines.get(name.key))
-  meant = closest_to_each(pack, unknown + lines)
+  hinted = unknown.first_items(max_names)
+  lines = hinted.filter_map(name => whole_lines.get(name.key))
+  meant = closest_to_each(pack, hinted + lines)
   var found = Map<Text, Hints>()
-  for name in unknown {
+  for name in hinted {
     found[name.key] = Hints {
       spellings: meant[name.key],
       counted: as_quantity(pack, name),

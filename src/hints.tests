@@ -250,7 +250,7 @@ test "just the first 100 different unknown names get hints of any kind, and all 
 ) {
   fillers = List.filled_by(filler_count, at => "Q{at}")
   var expected: List<Text> = [
-    "On the bench: {filler_count + drawn.sum(typed => typed.quantity)} pieces",
+    "On the bench: {(filler_count + drawn.sum(typed => typed.quantity)).with_commas()} pieces",
   ]
 
   expected += fillers.map(name => "In no recipe, so check the spelling: 1 x {name}")

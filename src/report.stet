@@ -173,12 +173,13 @@ fn opening(pack: Pack, bench: Bench) -> Text {
   var out = "On the bench: {pieces}\n"
   for item in reverse bench.tray.items {
     name = bench.unknown_name(pack, item.instrument) else continue
-    if hinted.get(name.key) is some(meant) {
-      out.add("In no recipe, so check the spelling: {item.quantity} x {name.text}\n")
-      put_hints(edit out, pack, meant)
-    } else {
-      out.add("In no recipe: {item.quantity} x {name.text}\n")
-    }
+    advice = if pack.find_instrument(name) is none { ", so check the spelling" } else { "" }
+    out.add("In no recipe{advice}: {item.quantity} x {name.text}\n")
+    if hinted.get(name.key) is some(meant) { put_hints(edit out, pack, meant) }
+  }
+
+  if unknown.size > hints.max_names {
+    out.add("No hints after the first {hints.max_names} unknown names.\n")
   }
 
   out
