@@ -9,7 +9,7 @@ pub data Match { id: RecipeId, name: Text, changes: Changes, differences: Int }
 // All the matches that are equally close. More than one is a tie.
 pub data Rank { differences: Int, matches: List<Match> }
 
-// `checked` is how many recipes were compared with the bench in full.
+// `checked` is how many recipes were read and compared with the bench.
 pub data Findings { ranks: List<Rank>, checked: Size }
 
 // Whether the pack reads back as these recipes, and as an index that covers them.
@@ -169,9 +169,14 @@ fn close_matches(pack: Pack, bench: Tray, limit: Size, ids: [RecipeId]) -> List<
     }
   }
 
+  piece_count = bench.piece_count()
   var matches = List<Match>()
   for id in ids {
     recipe = pack.recipe(id)
+
+    // Listing a huge bench's changes for every recipe would be slow.
+    proof prefix.size_gap_is_a_lower_bound(bench.items, recipe.tray.items)
+    if piece_count - recipe.tray.piece_count() > limit { continue }
     changes = trays.changes(bench, recipe.tray)
     differences = changes.differences()
     if differences <= limit {

@@ -36,7 +36,7 @@ def check(bench, *options):
 def main():
     instruments = [f"{kind} {size} cm" for size in range(1000) for kind in KINDS]
     names = [(f"Maker{maker} {main}", main) for maker in range(24) for main in instruments]
-    rows = (f"Set {at // 35},{instruments[at * 7 % len(instruments)]},1" for at in range(ROW_COUNT))
+    rows = (f"Set {at // 5},{instruments[at * 7 % len(instruments)]},1" for at in range(ROW_COUNT))
     write("recipes.csv", ["recipe,instrument,quantity", *rows])
     write("names.csv", ["name,instrument", *(f"{name},{main}" for name, main in names)])
     packed, _ = run("pack", "recipes.csv", "-o", "trays", "--names", "names.csv")

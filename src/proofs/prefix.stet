@@ -1,6 +1,6 @@
 part of prefix
 
-proof fn size_gap_is_a_lower_bound(a: [Item], b: [Item]) {
+pub proof fn size_gap_is_a_lower_bound(a: [Item], b: [Item]) {
   require trays.is_rarest_first(a), trays.is_rarest_first(b)
   decreases a.size + b.size
   claim (pieces(a) - pieces(b)).abs() <= distance(a, b)
