@@ -11,12 +11,11 @@ const line_breaks = ["\r\n", "\r", "\u{b}", "\u{c}", "\u{85}", "\u{2028}", "\u{2
 
 // Instruments that are in no recipe are the rarest of all, so they're numbered after the pack's.
 // `unknown` has their names, in that order. One that's only in the names file goes there too, by
-// its main name. If an unknown name's first line gave it a quantity, `whole_lines` has all of that
-// line, by the name's key, since it may be a slip for a name such as "10 x 10 gauze".
-pub data Bench { tray: Tray, unknown: List<Name>, whole_lines: Map<Text, Name> }
+// its main name. `first_lines` has the first line of each of the others, for its hints.
+pub data Bench { tray: Tray, unknown: List<Name>, first_lines: List<Line> }
 
-// `whole` is all of the line, if it has more than the name.
-data Line { quantity: Quantity, name: Name, whole: Name? = none }
+// `whole` is all of the line, if it gave the name a quantity.
+pub data Line { quantity: Quantity, name: Name, whole: Name? = none }
 
 spec fn starts_with_digit(text: Str) -> Bool { text.size > 0 and '0' <= text[0] <= '9' }
 
@@ -130,7 +129,7 @@ fn parse_item(
   pack: Pack,
   typed: Str,
   edit unknown: Register,
-  edit whole_lines: Map<Text, Name>,
+  edit first_lines: List<Line>,
 ) -> Item {
   proved require unknown.has_only_main_names()
   claim unknown.has_only_main_names()
@@ -150,8 +149,7 @@ fn parse_item(
     some(known) if known <= pack.used_count => known
     some(known) => first_unknown + unknown.add(Name(pack.instrument_name(known)))
     none => {
-      is_first = not unknown.by_key.has(line.name.key)
-      if is_first and line.whole is some(whole) { whole_lines[line.name.key] = whole }
+      if not unknown.by_key.has(line.name.key) { first_lines.push(line) }
       first_unknown + unknown.add(line.name)
     }
   }
@@ -190,7 +188,7 @@ fn parse_lines(pack: Pack, lines: [Str]) -> Bench {
     }
   }
 
-  var totals = Map<Size, Quantity>(), unknown = Register(), whole_lines = Map<Text, Name>()
+  var totals = Map<Size, Quantity>(), unknown = Register(), first_lines = List<Line>()
   spec var seen = List<Item>()
   for at, typed in lines {
     invariant unknown.has_only_main_names()
@@ -209,7 +207,7 @@ fn parse_lines(pack: Pack, lines: [Str]) -> Bench {
 
     if typed.is_blank() { continue }
     {
-      item = parse_item(pack, typed, edit unknown, edit whole_lines)
+      item = parse_item(pack, typed, edit unknown, edit first_lines)
       fields.tally(edit totals, item.instrument, item.quantity)
       spec seen = seen + [item]
     } catch Problem(problem) {
@@ -224,7 +222,7 @@ fn parse_lines(pack: Pack, lines: [Str]) -> Bench {
     fields.total_is_kept(totals, instrument, items, instrument)
   }
 
-  Bench { tray: Tray(items), unknown: unknown.names, whole_lines }
+  Bench { tray: Tray(items), unknown: unknown.names, first_lines }
 }
 
 // Decodes the input, with an LF for each line break, and no invisible characters.

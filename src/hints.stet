@@ -1,4 +1,5 @@
 // Finds the instruments that an unknown name may have been meant for.
+import ./benches { Line }
 import ./catalogs { KnownName }
 import ./edits { Alphabet, Character, distance }
 import ./fields { Name, Problem }
@@ -13,6 +14,13 @@ pub data Hints {
   spellings: List<Instrument>,  // the closest to the name
   counted: Item?,               // the name read as a quantity with no x
   one_piece: List<Instrument>,  // the closest to the name's whole line, quantity and all
+}
+
+// Whether every instrument is among the first `count`.
+pub spec fn Hints.is_within(self, count: Int) -> Bool {
+  (every instrument in @spellings { instrument <= count })
+    and (if @counted is some(item) { item.instrument <= count })
+    and every instrument in @one_piece { instrument <= count }
 }
 
 // A known name, and the instrument that it stands for.
@@ -105,6 +113,10 @@ fn in_order_of_name(pack: Pack, sets: [Set<Instrument>]) -> List<Instrument> {
 fn closest_to_each(pack: Pack, unknown: [Name]) -> Map<Text, List<Instrument>> {
   // Each is compared with every known name. A name and its whole line are two.
   proved require unknown.size <= 2 * max_names
+  claim if succeeds {
+    every name in unknown { result.has(name.key) }
+  }
+
   claim every names: List<Name> {
     if pack.has_instruments(names) {
       succeeds and every _, meant in result {
@@ -145,17 +157,37 @@ fn as_quantity(pack: Pack, unknown: Name) -> Item? {
   item_of(pack, first, try after_first) else item_of(pack, try last, before_last)
 }
 
-// Returns the hints for each of the first unknown names, by its key. `whole_lines` is the bench's.
-pub fn find(pack: Pack, unknown: [Name], whole_lines: Map<Text, Name>) -> Map<Text, Hints> {
-  hinted = unknown.first_items(max_names)
-  lines = hinted.filter_map(name => whole_lines.get(name.key))
-  meant = closest_to_each(pack, hinted + lines)
+// Returns the hints for each of the first unknown names, by its key.
+pub fn find(pack: Pack, first_lines: [Line]) -> Map<Text, Hints> {
+  claim every names: List<Name> {
+    if pack.has_instruments(names) {
+      succeeds and every _, each in result { each.is_within(names.size) }
+    }
+  }
+
+  // Just the first lines' names get hints.
+  claim if succeeds {
+    every key: Text {
+      result.has(key) == any line in first_lines.first_items(100) { line.name.key == key }
+    }
+  }
+
+  lines = first_lines.first_items(max_names)
+  meant = closest_to_each(pack, lines.map(line => line.name) + lines.filter_map(line => line.whole))
   var found = Map<Text, Hints>()
-  for name in hinted {
-    found[name.key] = Hints {
-      spellings: meant[name.key],
-      counted: as_quantity(pack, name),
-      one_piece: if whole_lines.get(name.key) is some(line) { meant[line.key] } else { [] },
+  for line in lines {
+    invariant every names: List<Name> {
+      if pack.has_instruments(names) {
+        every _, each in found { each.is_within(names.size) }
+      }
+    }
+
+    prove meant.has(line.name.key)
+    prove if line.whole is some(whole) { meant.has(whole.key) }
+    found[line.name.key] = Hints {
+      spellings: meant[line.name.key],
+      counted: as_quantity(pack, line.name),
+      one_piece: if line.whole is some(whole) { meant[whole.key] } else { [] },
     }
   }
 

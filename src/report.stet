@@ -167,8 +167,7 @@ fn opening(pack: Pack, bench: Bench) -> Text {
     if pack.has_instruments(names) { succeeds }
   }
 
-  unknown = bench.unknown.filter(name => pack.find_instrument(name) is none)
-  hinted = hints.find(pack, unknown, bench.whole_lines)
+  hinted = hints.find(pack, bench.first_lines)
   pieces = bench.tray.piece_count().with_noun("piece")
   var out = "On the bench: {pieces}\n"
   for item in reverse bench.tray.items {
@@ -178,7 +177,7 @@ fn opening(pack: Pack, bench: Bench) -> Text {
     if hinted.get(name.key) is some(meant) { put_hints(edit out, pack, meant) }
   }
 
-  if unknown.size > hints.max_names {
+  if bench.first_lines.size > hints.max_names {
     out.add("No hints after the first {hints.max_names} unknown names.\n")
   }
 
@@ -186,6 +185,10 @@ fn opening(pack: Pack, bench: Bench) -> Text {
 }
 
 fn put_hints(edit out: Text, pack: Pack, meant: Hints) {
+  claim every names: List<Name> {
+    if pack.has_instruments(names) and meant.is_within(names.size) { succeeds }
+  }
+
   put_names(edit out, pack, "Did you mean:", meant.spellings)
   if meant.counted is some(item) {
     name = pack.instrument_name(item.instrument)
