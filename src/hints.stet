@@ -4,7 +4,7 @@ import ./catalogs { KnownName }
 import ./edits { Alphabet, Character, distance }
 import ./fields { Name, Problem }
 import ./packs { Pack }
-import ./trays { Instrument, Item }
+import ./trays { Instrument, Item, Quantity }
 
 // How many of a bench's unknown names get hints.
 pub const max_names = 100
@@ -152,6 +152,14 @@ fn item_of(pack: Pack, number: Str, typed: Str) -> Item? {
 
 // Reads a name such as "4 Snap", or failing that "Snap 4", as some pieces of a known instrument.
 fn as_quantity(pack: Pack, unknown: Name) -> Item? {
+  claim every quantity: Quantity, rest: Text {
+    if unknown.text == "{quantity} {rest}"
+        and fields.parse_name(rest) returns known
+        and pack.find_instrument(known) returns some(instrument) {
+      succeeds and result == Item { instrument, quantity }
+    }
+  }
+
   (first, after_first) = unknown.text.cut(' ')
   (before_last, last) = unknown.text.cut_last(' ')
   item_of(pack, first, try after_first) else item_of(pack, try last, before_last)
