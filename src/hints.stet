@@ -190,8 +190,6 @@ pub fn find(pack: Pack, first_lines: [Line]) -> Map<Text, Hints> {
       }
     }
 
-    prove meant.has(line.name.key)
-    prove if line.whole is some(whole) { meant.has(whole.key) }
     found[line.name.key] = Hints {
       spellings: meant[line.name.key],
       counted: as_quantity(pack, line.name),

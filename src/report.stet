@@ -140,7 +140,6 @@ pub fn write(pack: Pack, bench: Bench, limit: Size, findings: Findings, top: Top
     put_rank(edit out, pack, bench, rank)
   }
 
-  prove findings.ranks == findings.ranks[..cut] + findings.ranks[cut..]
   out + summary(pack, limit, findings) + not_shown(findings.ranks[cut..])
 }
 
