@@ -1,11 +1,5 @@
 # Notes
 
-## Open question
-Should `find --top N` ever cut a tie? Its ticket asks for just N recipes, but SPEC.md and rule 4 say
-that equally close recipes are shown as a tie. A cut would favor some for their names alone, and could
-hide the tray's real recipe. So the tie is listed whole, even if that's more than N, and a very large
-tie can still run past the end of the screen.
-
 ## Rules that must always hold
 1. No recipe within the allowed number of differences is ever missed, and none beyond it is shown.
    Each is listed, or with `--top` may be counted as not shown.
