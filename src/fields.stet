@@ -125,6 +125,7 @@ pub fn Register.add(edit self, name: Name) -> Size {
   claim result < @names.size and @has_gained(name, result, old self)
   claim (result == old @names.size) == not (old @by_key).has(name.key)
   claim @names == if result == old @names.size { old @names + [name] } else { old @names }
+  claim if (old self).has_only_main_names() { @has_only_main_names() }
 
   position = @by_key.get_or_insert(name.key, @names.size)
   if position == @names.size { @names.push(name) }
