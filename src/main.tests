@@ -866,3 +866,94 @@ test "only the first 100 unknown names get hints, and the rest are still counted
       == CommandResult { exit_code: 1, stdout: expected }
   })
 }
+
+// A spreadsheet's export, with a byte-order mark, its own order of columns, and a blank row.
+const exported_recipes = "\u{feff}Quantity,Notes,Instrument,Recipe\r\n2,,Kelly clamp,Minor\r\n"
+  + "1,curved,\"Mayo scissors, 6\"\"\",Minor\r\n,,,\r\n1,,Probe,Minor\r\n3,,Kelly clamp,Biopsy\r\n"
+  + "1,,Probe,Biopsy\r\n1,,Skin hook,Biopsy\r\n1,spare,kelly  CLAMP,MINOR\r\n1,,3 handle,Knife\r\n"
+  + "1,,2 x 3 handle,Knife\r\n1,,P\u{e9}an,Single clamp\r\n"
+
+fn with_exported_pack(scene: fn()) {
+  with_tool(() => {
+    write_file("recipes.csv", exported_recipes)
+    expect run_command("pack recipes.csv -o trays -d 2") == CommandResult {
+      stderr: "Packed 4 recipes and 7 instruments, indexed for up to 2 differences.\n",
+    }
+
+    scene()
+  })
+}
+
+test "a pasted bench is read, and a limit above the index's checks every recipe" with scenarios {
+  bench = "3x KELLY clamp\r1 × pro\u{200b}be\r"
+  tie = """
+    On the bench: 4 pieces
+
+    TIE: 2 recipes with 1 difference each
+      Biopsy
+        add    1 x Skin hook
+      Minor
+        add    1 x Mayo scissors, 6"
+
+    """
+  with_exported_pack(() => {
+    expect run_command("find trays", input: bench) == CommandResult {
+      stdout: "{tie}\nChecked 2 of 4 recipes, and found 2 within 2 differences.\n",
+    }
+
+    expect run_command("find trays -d 6 --top 1", input: bench) == CommandResult {
+      stdout: "{tie}\nChecked 4 of 4 recipes, and found 4 within 6 differences.\n"
+        + "Not shown: 2 recipes.\n",
+    }
+  })
+}
+
+test "a small recipe is found though it shares nothing with the bench" with scenarios {
+  expected = """
+    On the bench: 1 piece
+    In no recipe, so check the spelling: 1 x Spork
+
+    2 differences
+      Single clamp
+        remove 1 x Spork
+        add    1 x Péan
+
+    Checked 1 of 4 recipes, and found 1 within 2 differences.
+
+    """
+  with_exported_pack(() => {
+    expect run_command("find trays", input: "Spork\n") == CommandResult { stdout: expected }
+  })
+}
+
+test "a line with two meanings is refused, with the way to write each" with scenarios {
+  reason = "this is one instrument's name, and a quantity of another. "
+    + `Write "1 x 2 x 3 handle" for the first, or a line for each piece of the second`
+  with_exported_pack(() => {
+    expect run_command("find trays", input: "Probe\n\n2 x 3 handle\n")
+      == refusal("bench: line 3: {reason}")
+  })
+}
+
+test "a damaged pack is refused until it's made again" with scenarios {
+  expected = """
+    On the bench: 2 pieces
+
+    Exact match
+      Knife
+
+    Checked 1 of 4 recipes, and found 1 within 0 differences.
+
+    """
+  with_exported_pack(() => {
+    write_file("broken", "TRAYS\u{3}cut short")
+    expect run_command("find broken", input: "Probe\n")
+      == refusal("broken: it's damaged. Make it again with `tray pack`")
+    expect run_command("pack recipes.csv -o broken -d 0") == CommandResult {
+      stderr: "Packed 4 recipes and 7 instruments, indexed for up to 0 differences.\n",
+    }
+
+    expect run_command("find broken", input: "1 x 2 x 3 handle\n3 handle\n")
+      == CommandResult { stdout: expected }
+  })
+}
