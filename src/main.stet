@@ -1,11 +1,13 @@
-// The command line. Only this module touches files and streams.
+// The command line. Only this module and outputs.stet touch files and streams.
 import cli
 import io
 import system
 import ./aliases
 import ./benches
-import ./catalogs
+import ./catalogs { Catalog }
+import ./failures { Failure }
 import ./fields { BadLine, Register }
+import ./outputs
 import ./packs { Unreadable }
 import ./report
 import ./search
@@ -34,9 +36,8 @@ PackOptions is cli.Cli {
 
 FindOptions is cli.Cli { differences as "-d --differences N", top as "--top N" }
 
-type Failure = bad_input(Text) | write_failed(Text)
-
 // A file with anything in it is never overwritten if `find` would say that it isn't a pack.
+// outputs.stet sees to that. These claims are here so that they cover the whole program.
 claim before io.save(path, _, _) { had_nothing_to_lose(path) or started_like_a_pack(path) }
 claim never uses files except [files.read, io.save]
 
@@ -64,50 +65,6 @@ fn print(text: Str) {
   }
 }
 
-// Only an ordinary file is read, since reading a pipe or a device could wait, or take its data.
-fn may_overwrite(path: Path) -> Bool {
-  stat = io.stat(path) else return true
-  if stat.kind != :file or stat.size == 0 { return true }
-  io.open(path).read_exact(0, packs.magic.size) is some(start) and start == packs.magic.bytes
-}
-
-// A save to a link such as /dev/stdout writes to that stream, and doesn't replace its file.
-fn is_stream(path: Path) -> Bool {
-  io.stat_no_follow(path)?.kind == :link
-    and (io.is_same_file(path, "/dev/stdout") or io.is_same_file(path, "/dev/stderr"))
-}
-
-// Whether messages end up in this file or pipe. A terminal doesn't count, since it keeps no pack.
-fn gets_messages(path: Path) -> Bool {
-  io.is_same_file(path, "/dev/stderr") and io.stat(path)?.kind != :char_device
-}
-
-// Returns none unless it's an ordinary file.
-fn file_size(path: Path) -> Int? {
-  stat = try io.stat(path)
-  if stat.kind == :file { stat.size } else { none }
-}
-
-fn save_pack(path: Path, name: Str, pack: [u8]) {
-  if not may_overwrite(path) {
-    reason = "it isn't a pack, so it wasn't replaced. Remove it or choose another name"
-    fail Failure.bad_input("{name}: {reason}")
-  }
-
-  is_streamed = is_stream(path)
-  if is_streamed and file_size(path) is some(size) and size > 0 {
-    reason = "the pack would be added to a file that isn't empty. To replace it, name it after -o"
-    fail Failure.bad_input("{name}: {reason}")
-  }
-
-  io.save(path, pack)
-
-  // A stream needn't be at the start of its empty file, and other programs may be writing to it.
-  if is_streamed and file_size(path) is some(size) and size != pack.size {
-    fail Failure.write_failed("{name}: the pack is damaged, since its file has other bytes too")
-  }
-}
-
 fn read_names(file: cli.File?) -> Register {
   names = file else return Register()
   aliases.parse(read_file(names)) catch BadLine(mistake) {
@@ -115,10 +72,11 @@ fn read_names(file: cli.File?) -> Register {
   }
 }
 
-fn protect_input(input: cli.File, out: cli.File) {
-  if io.is_same_file(input.path(), out.path()) {
-    fail Failure.bad_input("the pack would overwrite {input.text()}")
-  }
+fn print_summary(catalog: Catalog, differences: Size) {
+  recipe_count = catalog.recipes.size.with_noun("recipe")
+  instrument_count = catalog.used_count().with_noun("instrument")
+  limit = differences.with_noun("difference")
+  io.print_error("Packed {recipe_count} and {instrument_count}, indexed for up to {limit}.")
 }
 
 fn pack_recipes(recipes: cli.File, options: PackOptions) -> u8 {
@@ -140,20 +98,12 @@ fn pack_recipes(recipes: cli.File, options: PackOptions) -> u8 {
 
   // Encoding comes first, to leave the output less time to change between its check and the save.
   pack = packs.encode(catalog, options.differences)
-  {
-    protect_input(recipes, options.out)
-    if options.names is some(names) { protect_input(names, options.out) }
-    is_quiet = gets_messages(options.out.path())
-    save_pack(options.out.path(), options.out.text(), pack)
-    if is_quiet { return 0 }
-  } catch io.Error(e) {
+  inputs: List<cli.File> = if options.names is some(names) { [recipes, names] } else { [recipes] }
+  saved = outputs.save(options.out, pack, inputs) catch io.Error(e) {
     fail Failure.write_failed("{e.unquoted()}")
   }
 
-  recipe_count = catalog.recipes.size.with_noun("recipe")
-  instrument_count = catalog.used_count().with_noun("instrument")
-  limit = options.differences.with_noun("difference")
-  io.print_error("Packed {recipe_count} and {instrument_count}, indexed for up to {limit}.")
+  if saved.may_print_summary { print_summary(catalog, options.differences) }
   0
 }
 
@@ -194,24 +144,20 @@ fn run(command: Command) -> u8 {
   }
 }
 
-// After `>> old.pack 2>&1`, even a refusal's message would damage the pack.
-fn would_message_spoil_output(command: Command) -> Bool {
-  :pack(_, options) = command else return false
-  gets_messages(options.out.path()) and file_size(options.out.path()) is some(size) and size > 0
-}
-
 fn main() -> u8 {
   command = cli.read<Command>("tray", reject_repeats: true) catch e { return cli.report(e) }
+  may_print_failure = match command {
+    :pack(_, options) => outputs.may_print_failure(options.out)
+    :find(_, _, _) => true
+  }
 
-  // An output that can't be looked at is reported when `pack` comes to save it.
-  is_silent = would_message_spoil_output(command) catch io.Error(_) { false }
   run(command) catch failure {
     (exit_code, message) = match failure {
       :bad_input(text) => (u8(2), text)
       :write_failed(text) => (u8(3), text)
     }
 
-    if is_silent { return exit_code }
+    if not may_print_failure { return exit_code }
     io.report(exit_code, "tray: {system.unquoted_line(message)}")
   }
 }

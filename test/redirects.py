@@ -82,6 +82,14 @@ def check_emptied_file():
     assert result.returncode == 3 and b"damaged" in result.stderr, result
 
 
+def check_replaced_file(good):
+    """Standard error stays with the pack that's replaced, which a `find` may still be reading."""
+    Path("current").write_bytes(good)
+    with open("current", "ab") as file, open("current", "rb") as replaced:
+        assert pack("good.csv", "current", file.fileno(), {"stderr"}).returncode == 0
+        assert Path("current").read_bytes() == replaced.read() == good
+
+
 def check_terminal():
     """A terminal is neither a file nor a pipe, so it still gets the summary."""
     screen, terminal = pty.openpty()
@@ -101,6 +109,7 @@ def main():
     check_files(good)
     check_pipes(good)
     check_emptied_file()
+    check_replaced_file(good)
     check_terminal()
 
 
