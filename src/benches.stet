@@ -1,6 +1,6 @@
 // Reads what the technician has on the bench: a line such as "Probe" or "2 x Kelly clamp" for each
 // instrument.
-import ./fields { BadLine, Name, Problem, Register, total_of }
+import ./fields { BadLine, Name, Problem, total_of }
 import ./packs { Pack, Unreadable }
 import ./trays { Instrument, Item, Quantity, Tray, quantity_of }
 
@@ -9,13 +9,36 @@ const digits = ascii_set("0123456789")
 // Unicode's line breaks, apart from LF. CR LF comes before CR, so that it counts as one.
 const line_breaks = ["\r\n", "\r", "\u{b}", "\u{c}", "\u{85}", "\u{2028}", "\u{2029}"]
 
-// Instruments that are in no recipe are the rarest of all, so they're numbered after the pack's.
-// `unknown` has their names, in that order. One that's only in the names file goes there too, by
-// its main name. `first_lines` has the first line of each of the others, for its hints.
-pub data Bench { tray: Tray, unknown: List<Name>, first_lines: List<Line> }
+// Strays are the rarest instruments of all, so they're numbered after the pack's, in the order in
+// which they first come on the bench.
+pub data Bench { tray: Tray, strays: List<Stray> }
+
+// Something on the bench that's in no recipe.
+pub type Stray =
+  | unused(main_name: Name)    // It's a known instrument, but only the names file has it.
+  | unknown(first_line: Line)  // Neither file has its name, which may be misspelled.
 
 // `whole` is all of the line, if it gave the name a quantity.
 pub data Line { quantity: Quantity, name: Name, whole: Name? = none }
+
+pub fn Stray.name(self) -> read Name {
+  match self {
+    :unused(main_name) => main_name
+    :unknown(first_line) => first_line.name
+  }
+}
+
+// Returns none if the instrument is in a recipe.
+pub fn Bench.stray(self, pack: Pack, instrument: Instrument) -> read Stray? {
+  @strays.get(instrument - pack.instrument_count() - 1)
+}
+
+// Returns the first line of each unknown name.
+pub fn Bench.unknown_lines(self) -> List<Line> {
+  @strays.filter_map(stray => if stray is :unknown(line) { line } else { none })
+}
+
+pub spec fn Bench.stray_names(self) -> [Name] { @strays.map(stray => stray.name()) }
 
 spec fn starts_with_digit(text: Str) -> Bool { text.size > 0 and '0' <= text[0] <= '9' }
 
@@ -75,15 +98,15 @@ fn parse_line(pack: Pack, typed: Str) -> Line {
 spec fn filled(lines: [Str]) -> [Str] { lines.filter(line => not line.is_blank()) }
 
 // Whether this is the pack's number for an instrument that's in a recipe, or else the one that it
-// has in `unknown`. A known name only matters for which instrument it finds.
-spec fn is_number_for(instrument: Int, name: Name, pack: Pack, unknown: [Name]) -> Bool {
-  listed = unknown.get(instrument - pack.instrument_count() - 1)
+// has in `strays`. A known name only matters for which instrument it finds.
+spec fn is_number_for(instrument: Int, name: Name, pack: Pack, strays: [Stray]) -> Bool {
+  listed = strays.get(instrument - pack.instrument_count() - 1)
   pack.find_instrument(name) returns found and match found {
     some(known) if known <= pack.used_count => instrument == known
     some(known) => pack.instrument_name(known) returns text
       and listed is some(other)
-      and other.key == Name(text).key
-    none => listed is some(other) and other.key == name.key
+      and other.name().key == Name(text).key
+    none => listed is some(other) and other.name().key == name.key
   }
 }
 
@@ -91,70 +114,67 @@ spec fn is_number_for(instrument: Int, name: Name, pack: Pack, unknown: [Name]) 
 pub proof fn any_name_will_do(
   pack: Pack,
   names: [Name],
-  unknown: [Name],
+  strays: [Stray],
   a: (Name, Instrument),
   b: (Name, Instrument),
 ) {
   require pack.has_instruments(names),
     names.all_distinct(name => name.key),
-    unknown.all_distinct(name => name.key)
-  require is_number_for(a.1, a.0, pack, unknown), is_number_for(b.1, b.0, pack, unknown)
+    strays.all_distinct(stray => stray.name().key)
+  require is_number_for(a.1, a.0, pack, strays), is_number_for(b.1, b.0, pack, strays)
   claim if pack.find_instrument(a.0) returns some(first)
       and pack.find_instrument(b.0) returns second {
     (a.1 == b.1) == (second == first)
   }
 }
 
-spec fn is_item_for(item: Item, typed: Str, pack: Pack, unknown: [Name]) -> Bool {
+spec fn is_item_for(item: Item, typed: Str, pack: Pack, strays: [Stray]) -> Bool {
   parse_line(pack, typed) returns line
     and item.quantity == line.quantity
-    and is_number_for(item.instrument, line.name, pack, unknown)
+    and is_number_for(item.instrument, line.name, pack, strays)
 }
 
-spec fn are_items_for(items: [Item], lines: [Str], pack: Pack, unknown: [Name]) -> Bool {
+spec fn are_items_for(items: [Item], lines: [Str], pack: Pack, strays: [Stray]) -> Bool {
   items.size == lines.size
-    and every at, item in items { is_item_for(item, lines[at], pack, unknown) }
+    and every at, item in items { is_item_for(item, lines[at], pack, strays) }
 }
 
 // Whether the bench has the pieces on all of these lines, and no others.
 pub spec fn Bench.is_total_of(self, lines: [Str], pack: Pack) -> Bool {
   any items: List<Item> {
-    are_items_for(items, lines, pack, @unknown) and every instrument: Size {
+    are_items_for(items, lines, pack, @strays) and every instrument: Size {
       quantity_of(@tray.items, instrument) == quantity_of(items, instrument)
     }
   }
 }
 
-fn parse_item(
-  pack: Pack,
-  typed: Str,
-  edit unknown: Register,
-  edit first_lines: List<Line>,
-) -> Item {
-  proved require unknown.has_only_main_names()
-  claim unknown.has_only_main_names()
+spec fn is_keyed_by_name(strays: Map<Text, Stray>) -> Bool {
+  every key, stray in strays { stray.name().key == key }
+}
+
+fn parse_item(pack: Pack, typed: Str, edit strays: Map<Text, Stray>) -> Item {
+  proved require is_keyed_by_name(strays)
+  claim is_keyed_by_name(strays)
   claim every names: List<Name> {
     if pack.has_instruments(names) { never fails Unreadable }
   }
 
-  claim (old unknown.names).is_prefix_of(unknown.names)
-  claim if succeeds { is_item_for(result, typed, pack, unknown.names) }
-  claim if succeeds {
-    result.instrument <= pack.instrument_count() + unknown.names.size
-  }
+  claim (old strays).values().is_prefix_of(strays.values())
+  claim if succeeds { is_item_for(result, typed, pack, strays.values()) }
+  claim if succeeds { result.instrument <= pack.instrument_count() + strays.size }
 
   line = parse_line(pack, typed)
-  first_unknown = pack.instrument_count() + 1
-  instrument = match pack.find_instrument(line.name) {
-    some(known) if known <= pack.used_count => known
-    some(known) => first_unknown + unknown.add(Name(pack.instrument_name(known)))
-    none => {
-      if not unknown.by_key.has(line.name.key) { first_lines.push(line) }
-      first_unknown + unknown.add(line.name)
-    }
+  quantity = line.quantity
+  stray: Stray = match pack.find_instrument(line.name) {
+    some(known) if known <= pack.used_count => return Item { instrument: known, quantity }
+    some(known) => :unused(Name(pack.instrument_name(known)))
+    none => :unknown(line)
   }
 
-  Item { instrument, quantity: line.quantity }
+  // Looking first saves copying a stray that's already there.
+  key = stray.name().key
+  position = strays.position(key) else strays.position_or_insert(key, stray)
+  Item { instrument: pack.instrument_count() + 1 + position, quantity }
 }
 
 spec fn quantity_on(typed: Str, pack: Pack) -> Int {
@@ -181,18 +201,18 @@ fn parse_lines(pack: Pack, lines: [Str]) -> Bench {
   }
 
   claim if succeeds { result.is_total_of(filled(lines), pack) }
-  claim if succeeds { result.unknown.all_distinct(name => name.key) }
+  claim if succeeds { result.strays.all_distinct(stray => stray.name().key) }
   claim if succeeds {
     every item in result.tray.items {
-      item.instrument <= pack.instrument_count() + result.unknown.size
+      item.instrument <= pack.instrument_count() + result.strays.size
     }
   }
 
-  var totals = Map<Size, Quantity>(), unknown = Register(), first_lines = List<Line>()
+  var totals = Map<Size, Quantity>(), strays = Map<Text, Stray>()
   spec var seen = List<Item>()
   for at, typed in lines {
-    invariant unknown.has_only_main_names()
-    invariant are_items_for(seen, filled(lines[..at]), pack, unknown.names)
+    invariant is_keyed_by_name(strays)
+    invariant are_items_for(seen, filled(lines[..at]), pack, strays.values())
     invariant every instrument: Size {
       total_of(totals, instrument) == quantity_of(seen, instrument)
     }
@@ -201,13 +221,11 @@ fn parse_lines(pack: Pack, lines: [Str]) -> Bench {
       total_of(totals, instrument) <= lines[..at].sum(done => quantity_on(done, pack))
     }
 
-    invariant every instrument, _ in totals {
-      instrument <= pack.instrument_count() + unknown.names.size
-    }
+    invariant every instrument, _ in totals { instrument <= pack.instrument_count() + strays.size }
 
     if typed.is_blank() { continue }
     {
-      item = parse_item(pack, typed, edit unknown, edit first_lines)
+      item = parse_item(pack, typed, edit strays)
       fields.tally(edit totals, item.instrument, item.quantity)
       spec seen = seen + [item]
     } catch Problem(problem) {
@@ -222,7 +240,7 @@ fn parse_lines(pack: Pack, lines: [Str]) -> Bench {
     fields.total_is_kept(totals, instrument, items, instrument)
   }
 
-  Bench { tray: Tray(items), unknown: unknown.names, first_lines }
+  Bench { tray: Tray(items), strays: strays.values() }
 }
 
 // Decodes the input, with an LF for each line break, and no invisible characters.
@@ -246,12 +264,7 @@ pub fn parse(pack: Pack, input: [u8]) -> Bench {
   }
 
   claim if succeeds { result.is_total_of(filled(plain_text(input).lines()), pack) }
-  claim if succeeds { result.unknown.all_distinct(name => name.key) }
+  claim if succeeds { result.strays.all_distinct(stray => stray.name().key) }
 
   parse_lines(pack, plain_text(input).lines())
-}
-
-// Returns an instrument's name, if it's in no recipe.
-pub fn Bench.unknown_name(self, pack: Pack, instrument: Instrument) -> read Name? {
-  @unknown.get(instrument - pack.instrument_count() - 1)
 }

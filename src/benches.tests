@@ -14,8 +14,8 @@ fn understood(typed: [u8], names: Str = "") -> List<(Int, Text)> {
   file = packs.encode(catalogs.parse(recipes, aliases.parse("name,instrument\n{names}")), 2)
   pack = packs.open(file)
   bench = parse(pack, typed)
-  bench.tray.items.map(item => match bench.unknown_name(pack, item.instrument) {
-    some(name) => (Int(item.quantity), "{name.text}?")
+  bench.tray.items.map(item => match bench.stray(pack, item.instrument) {
+    some(stray) => (Int(item.quantity), "{stray.name().text}?")
     none => (Int(item.quantity), pack.instrument_name(item.instrument))
   })
 }

@@ -6,8 +6,8 @@ import ./fields { Name, Problem }
 import ./packs { Pack }
 import ./trays { Instrument, Item, Quantity }
 
-// How many of a bench's unknown names get hints.
-pub const max_names = 100
+// Only this many of a bench's unknown names get hints, since each is compared with every known one.
+const max_unknown_names_hinted = 100
 
 // What one unknown name may have been meant for. The lists are in order of name.
 pub data Hints {
@@ -112,7 +112,7 @@ fn in_order_of_name(pack: Pack, sets: [Set<Instrument>]) -> List<Instrument> {
 // Returns the closest instruments to each of the unknown names, by its key.
 fn closest_to_each(pack: Pack, unknown: [Name]) -> Map<Text, List<Instrument>> {
   // Each is compared with every known name. A name and its whole line are two.
-  proved require unknown.size <= 2 * max_names
+  proved require unknown.size <= 2 * max_unknown_names_hinted
   claim if succeeds {
     every name in unknown { result.has(name.key) }
   }
@@ -165,7 +165,8 @@ fn as_quantity(pack: Pack, unknown: Name) -> Item? {
   item_of(pack, first, try after_first) else item_of(pack, try last, before_last)
 }
 
-// Returns the hints for each of the first unknown names, by its key.
+// Returns the hints for each of the first unknown names, by its key. Each of those has an entry
+// even if nothing is close, and the names after them have none.
 pub fn find(pack: Pack, first_lines: [Line]) -> Map<Text, Hints> {
   claim every names: List<Name> {
     if pack.has_instruments(names) {
@@ -180,7 +181,7 @@ pub fn find(pack: Pack, first_lines: [Line]) -> Map<Text, Hints> {
     }
   }
 
-  lines = first_lines.first_items(max_names)
+  lines = first_lines.first_items(max_unknown_names_hinted)
   meant = closest_to_each(pack, lines.map(line => line.name) + lines.filter_map(line => line.whole))
   var found = Map<Text, Hints>()
   for line in lines {

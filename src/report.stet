@@ -9,7 +9,8 @@ import ./packs { Pack }
 import ./search { Findings, Match, Rank }
 import ./trays { Instrument, Item }
 
-const max_hints = 5
+// A list of hints is cut after this many, and the rest are only counted.
+const max_hints_in_a_list = 5
 
 // How many of the closest recipes are wanted.
 pub type Top = Int where it >= 1
@@ -31,7 +32,7 @@ pub proof fn lists_the_answer(
       and hides_only_further(findings.ranks, cut)
       and write(pack, bench, limit, findings, top)
         == opening(pack, bench)
-          + listing(findings.ranks[..cut], catalog.instruments + bench.unknown)
+          + listing(findings.ranks[..cut], catalog.instruments + bench.stray_names())
           + summary(pack, limit, findings)
           + not_shown_text(recipes_in(findings.ranks) - recipes_in(findings.ranks[..cut]))
   }
@@ -115,12 +116,12 @@ spec fn is_named(rank: Rank, count: Int) -> Bool {
 pub fn write(pack: Pack, bench: Bench, limit: Size, findings: Findings, top: Top? = none) -> Text {
   claim every names: List<Name> {
     if pack.has_instruments(names)
-        and every rank in findings.ranks { is_named(rank, names.size + bench.unknown.size) } {
+        and every rank in findings.ranks { is_named(rank, names.size + bench.strays.size) } {
       listed = findings.ranks[..ranks_to_list(findings.ranks, top)]
       succeeds
         and result
           == opening(pack, bench)
-            + listing(listed, names + bench.unknown)
+            + listing(listed, names + bench.stray_names())
             + summary(pack, limit, findings)
             + not_shown_text(recipes_in(findings.ranks) - recipes_in(listed))
     }
@@ -132,8 +133,8 @@ pub fn write(pack: Pack, bench: Bench, limit: Size, findings: Findings, top: Top
   for done, rank in findings.ranks[..cut] {
     invariant every names: List<Name> {
       if pack.has_instruments(names)
-          and every each in findings.ranks { is_named(each, names.size + bench.unknown.size) } {
-        out == opened + listing(findings.ranks[..done], names + bench.unknown)
+          and every each in findings.ranks { is_named(each, names.size + bench.strays.size) } {
+        out == opened + listing(findings.ranks[..done], names + bench.stray_names())
       }
     }
 
@@ -166,18 +167,25 @@ fn opening(pack: Pack, bench: Bench) -> Text {
     if pack.has_instruments(names) { succeeds }
   }
 
-  hinted = hints.find(pack, bench.first_lines)
+  hinted = hints.find(pack, bench.unknown_lines())
   pieces = bench.tray.piece_count().with_noun("piece")
-  var out = "On the bench: {pieces}\n"
+  var out = "On the bench: {pieces}\n", is_any_unhinted = false
   for item in reverse bench.tray.items {
-    name = bench.unknown_name(pack, item.instrument) else continue
-    advice = if pack.find_instrument(name) is none { ", so check the spelling" } else { "" }
-    out.add("In no recipe{advice}: {item.quantity} x {name.text}\n")
-    if hinted.get(name.key) is some(meant) { put_hints(edit out, pack, meant) }
+    stray = bench.stray(pack, item.instrument) else continue
+    match stray {
+      :unused(name) => out.add("In no recipe: {item.quantity} x {name.text}\n")
+      :unknown(line) => {
+        out.add("In no recipe, so check the spelling: {item.quantity} x {line.name.text}\n")
+        match hinted.get(line.name.key) {
+          some(meant) => put_hints(edit out, pack, meant)
+          none => is_any_unhinted = true
+        }
+      }
+    }
   }
 
-  if bench.first_lines.size > hints.max_names {
-    out.add("No hints after the first {hints.max_names} unknown names.\n")
+  if is_any_unhinted {
+    out.add("No hints after the first {hinted.size} unknown names.\n")
   }
 
   out
@@ -198,19 +206,19 @@ fn put_hints(edit out: Text, pack: Pack, meant: Hints) {
 }
 
 fn put_names(edit out: Text, pack: Pack, lead: Str, meant: [Instrument]) {
-  for instrument in meant.first_items(max_hints) {
+  for instrument in meant.first_items(max_hints_in_a_list) {
     out.add("  {lead} {pack.instrument_name(instrument)}\n")
   }
 
-  if meant.size > max_hints {
-    out.add("  and {(meant.size - max_hints).with_commas()} more\n")
+  if meant.size > max_hints_in_a_list {
+    out.add("  and {(meant.size - max_hints_in_a_list).with_commas()} more\n")
   }
 }
 
 fn put_rank(edit out: Text, pack: Pack, bench: Bench, rank: Rank) {
   claim every names: List<Name> {
-    if pack.has_instruments(names) and is_named(rank, names.size + bench.unknown.size) {
-      succeeds and out == old out + rank_text(rank, names + bench.unknown)
+    if pack.has_instruments(names) and is_named(rank, names.size + bench.strays.size) {
+      succeeds and out == old out + rank_text(rank, names + bench.stray_names())
     }
   }
 
@@ -218,9 +226,10 @@ fn put_rank(edit out: Text, pack: Pack, bench: Bench, rank: Rank) {
   spec headed = out
   for done, found in rank.matches {
     invariant every names: List<Name> {
-      if pack.has_instruments(names) and is_named(rank, names.size + bench.unknown.size) {
+      if pack.has_instruments(names) and is_named(rank, names.size + bench.strays.size) {
         out
-          == headed + rank.matches[..done].flat_map(each => match_text(each, names + bench.unknown))
+          == headed
+            + rank.matches[..done].flat_map(each => match_text(each, names + bench.stray_names()))
       }
     }
 
@@ -248,14 +257,14 @@ fn heading(rank: Rank) -> Text {
 
 fn put_changes(edit out: Text, pack: Pack, bench: Bench, action: Str, items: [Item]) {
   claim every names: List<Name> {
-    if pack.has_instruments(names) and trays.is_within(items, names.size + bench.unknown.size) {
-      succeeds and out == old out + changes_text(action, items, names + bench.unknown)
+    if pack.has_instruments(names) and trays.is_within(items, names.size + bench.strays.size) {
+      succeeds and out == old out + changes_text(action, items, names + bench.stray_names())
     }
   }
 
   for item in items {
     name =
-      bench.unknown_name(pack, item.instrument)?.text else pack.instrument_name(item.instrument)
+      bench.stray(pack, item.instrument)?.name().text else pack.instrument_name(item.instrument)
     out.add("    {action} {item.quantity} x {name}\n")
   }
 }

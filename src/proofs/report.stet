@@ -1,7 +1,7 @@
 part of report
 
 proof fn answer_is_named(ranks: [Rank], catalog: Catalog, bench: Bench, limit: Int) {
-  spec count = catalog.instruments.size + bench.unknown.size
+  spec count = catalog.instruments.size + bench.strays.size
 
   require search.is_answer(ranks, catalog, bench.tray, limit),
     trays.is_within(bench.tray.items, count)
