@@ -62,7 +62,7 @@ fn file_size(path: Path) -> Int? {
 }
 
 // Whether it's an ordinary file that isn't empty. Any other output has nothing to lose.
-fn has_contents(path: Path) -> Bool { file_size(path) is some(size) and size > 0 }
+fn has_contents(path: Path) -> Bool { file_size(path) is some(size) and size != 0 }
 
 // Ask only of an ordinary file, since reading a pipe or a device could wait, or take its data.
 fn starts_as_a_pack(path: Path) -> Bool {
