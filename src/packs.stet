@@ -4,10 +4,11 @@
 //   varint    the most differences that the index allows for
 //   varint    how many of the instruments are in a recipe
 //   table     the instruments' main names, from the commonest to the rarest
-//   table     every known name, sorted by its key: its instrument's number, and then the key
+//   table     every known name, in order of `Name.key`: its instrument's number, and then that key
 //   table     the recipes, sorted by name: the name's size, the name, and then for each item, how
 //             far its instrument's number is below the one before, and its quantity
-//   table     the index, with a row for each key: for each posting, its recipe and its place
+//   table     the index, with a row for the bare tray (see prefix.stet) and then one for each
+//             instrument, by number: for each posting, its recipe and its place
 //   4 bytes   the CRC-32C of all the above, little-endian
 //
 // The numbers in a row are varints. A recipe's first item counts down from one above the rarest
@@ -19,7 +20,7 @@ import cursor { Cursor }
 import leb128
 import ./catalogs { Catalog, KnownName, Recipe, are_names_for, use_count }
 import ./fields { Name, Spelling }
-import ./prefix { Key, PieceCount, Place, Posting, RecipeId, is_indexed }
+import ./prefix { PieceCount, Place, Posting, RecipeId, is_indexed }
 import ./tables { Table }
 import ./trays { Instrument, Item, Quantity, Tray }
 
@@ -36,8 +37,8 @@ pub table Unreadable | message: Str {
 pub type Pack {
   pub readonly limit: Size,
   pub readonly used_count: Size,  // Instruments with higher numbers are in no recipe.
-  names: Table,
-  numbers: Table,
+  main_names: Table,
+  known: Table,
   recipes: Table,
   index: Table,
 }
@@ -46,8 +47,8 @@ pub type Pack {
 data Contents {
   limit: Size,
   used_count: Size,
-  names: List<List<u8>>,
-  numbers: List<List<u8>>,
+  main_names: List<List<u8>>,
+  known: List<List<u8>>,
   recipes: List<List<u8>>,
   index: List<List<u8>>,
 }
@@ -95,8 +96,8 @@ pub fn encode(catalog: Catalog, limit: Size) -> List<u8> {
   contents = Contents {
     limit,
     used_count: catalog.used_count(),
-    names: names.map(name => copy name.text.bytes),
-    numbers: catalog.known.map(name => encode_number(name)),
+    main_names: names.map(name => copy name.text.bytes),
+    known: catalog.known.map(name => encode_known_name(name)),
     recipes: catalog.recipes.map(recipe => encode_recipe(recipe, names.size)),
     index: index.map(postings => encode_postings(postings)),
   }
@@ -143,8 +144,8 @@ pub proof fn rarest_are_indexed(
 spec fn body_bytes(contents: Contents) -> [u8] {
   varint(contents.limit)
     + varint(contents.used_count)
-    + tables.encoding(contents.names)
-    + tables.encoding(contents.numbers)
+    + tables.encoding(contents.main_names)
+    + tables.encoding(contents.known)
     + tables.encoding(contents.recipes)
     + tables.encoding(contents.index)
 }
@@ -164,10 +165,10 @@ fn write(contents: Contents) -> List<u8> {
 
   var out = copy magic.bytes
   out.push(version)
-  put_number(edit out, contents.limit)
-  put_number(edit out, contents.used_count)
-  tables.write(edit out, contents.names)
-  tables.write(edit out, contents.numbers)
+  put_varint(edit out, contents.limit)
+  put_varint(edit out, contents.used_count)
+  tables.write(edit out, contents.main_names)
+  tables.write(edit out, contents.known)
   tables.write(edit out, contents.recipes)
   tables.write(edit out, contents.index)
   out.put_le32(crc.crc32c(0, out))
@@ -176,20 +177,20 @@ fn write(contents: Contents) -> List<u8> {
 
 spec fn varint(number: Int) -> [u8] { leb128.encoding(max(number, 0)) }
 
-fn put_number(edit out: List<u8>, number: Int) {
+fn put_varint(edit out: List<u8>, number: Int) {
   require number >= 0
   claim out == old out + varint(number)
 
   leb128.put(edit out, u64(number))
 }
 
-spec fn number_row(name: KnownName) -> [u8] { varint(name.instrument) + name.key.bytes }
+spec fn known_name_row(name: KnownName) -> [u8] { varint(name.instrument) + name.key.bytes }
 
-fn encode_number(name: KnownName) -> List<u8> {
-  claim result == number_row(name)
+fn encode_known_name(name: KnownName) -> List<u8> {
+  claim result == known_name_row(name)
 
   var row = List<u8>()
-  put_number(edit row, name.instrument)
+  put_varint(edit row, name.instrument)
   row.extend(name.key)
   row
 }
@@ -216,8 +217,8 @@ fn encode_recipe(recipe: Recipe, instrument_count: Size) -> List<u8> {
   var row = List<u8>(), previous: Int = instrument_count + 1
   cursor.put_length_prefixed(edit row, recipe.name)
   for item in recipe.tray.items {
-    put_number(edit row, previous - item.instrument)
-    put_number(edit row, item.quantity)
+    put_varint(edit row, previous - item.instrument)
+    put_varint(edit row, item.quantity)
     previous = item.instrument
   }
 
@@ -235,9 +236,9 @@ fn encode_postings(postings: [Posting]) -> List<u8> {
 
   var row = List<u8>()
   for posting in postings {
-    put_number(edit row, posting.recipe)
-    put_number(edit row, posting.place.ahead)
-    put_number(edit row, posting.place.rest)
+    put_varint(edit row, posting.recipe)
+    put_varint(edit row, posting.place.ahead)
+    put_varint(edit row, posting.place.rest)
   }
 
   row
@@ -267,27 +268,29 @@ fn read_body(body: [u8]) -> Pack {
   var input = cursor.new(body)
   limit = input.varint_size()
   used_count = input.varint_size()
-  names = tables.read(edit input)
-  numbers = tables.read(edit input)
+  main_names = tables.read(edit input)
+  known = tables.read(edit input)
   recipes = tables.read(edit input)
   index = tables.read(edit input)
   if not input.is_at_end() { fail Unreadable.damaged }
-  Pack { limit, used_count, names, numbers, recipes, index }
+  Pack { limit, used_count, main_names, known, recipes, index }
 }
 
-pub fn Pack.instrument_count(self) -> Size { @names.size() }
+pub fn Pack.instrument_count(self) -> Size { @main_names.size() }
 
 pub fn Pack.recipe_count(self) -> Size { @recipes.size() }
 
 pub fn Pack.instrument_name(self, instrument: Instrument) -> Spelling fails Unreadable {
-  read_name(@names.row(instrument - 1) else fail :damaged)
+  read_name(@main_names.row(instrument - 1) else fail :damaged)
 }
 
-spec fn Pack.lists_keys(self, known: [KnownName], names: [Name]) -> Bool {
+spec fn Pack.lists_known_names(self, known: [KnownName], names: [Name]) -> Bool {
   are_names_for(known, names)
     and @instrument_count() == names.size
-    and @numbers.size() == known.size
-    and every rank, name in known { @numbers.row(rank) is some(row) and row == number_row(name) }
+    and @known.size() == known.size
+    and every rank, name in known {
+      @known.row(rank) is some(row) and row == known_name_row(name)
+    }
 }
 
 // Whether `found` is the instrument that the name stands for, or none if it isn't a known name.
@@ -304,23 +307,22 @@ pub fn Pack.find_instrument(self, name: Name) -> Instrument? fails Unreadable {
   claim terminates
   claim if succeeds and result is some(found) { found <= @instrument_count() }
   claim every known: List<KnownName>, names: List<Name> {
-    if @lists_keys(known, names) { succeeds and is_number_of(result, name, known) }
+    if @lists_known_names(known, names) { succeeds and is_number_of(result, name, known) }
   }
 
-  var low: Size = 0, high = @numbers.size()
+  var low: Size = 0, high = @known.size()
   while low < high {
     invariant every known: List<KnownName>, names: List<Name> {
-      if @lists_keys(known, names) {
+      if @lists_known_names(known, names) {
         every rank, listed in known { listed.key != name.key or low <= rank < high }
       }
     }
 
     middle = (low + high) / 2
-    var row = cursor.new(@numbers.row(middle) else fail :damaged)
-    number = read_number(edit row)
-    if not (1 <= number <= @instrument_count()) { fail :damaged }
-    if row.rest == name.key.bytes { return number }
-    if row.rest.less(name.key) { low = middle + 1 } else { high = middle }
+    (instrument, key) = split_known_name(@known.row(middle) else fail :damaged)
+    if instrument > @instrument_count() { fail :damaged }
+    if key == name.key.bytes { return instrument }
+    if key.less(name.key) { low = middle + 1 } else { high = middle }
   }
 
   none
@@ -328,25 +330,37 @@ pub fn Pack.find_instrument(self, name: Name) -> Instrument? fails Unreadable {
 
 pub fn Pack.known_names(self) -> List<KnownName> fails Unreadable {
   claim every known: List<KnownName>, names: List<Name> {
-    if @lists_keys(known, names) { succeeds and result == known }
+    if @lists_known_names(known, names) { succeeds and result == known }
   }
 
   var found = List<KnownName>()
-  for at in 0..@numbers.size() {
-    found.push(decode_number(@numbers.row(at) else fail :damaged))
+  for at in 0..@known.size() {
+    found.push(decode_known_name(@known.row(at) else fail :damaged))
   }
 
   found
 }
 
-fn decode_number(bytes: [u8]) -> KnownName fails Unreadable {
+fn decode_known_name(bytes: [u8]) -> KnownName fails Unreadable {
   claim every name: KnownName {
-    if bytes == number_row(name) { succeeds and result == name }
+    if bytes == known_name_row(name) { succeeds and result == name }
+  }
+
+  (instrument, key) = split_known_name(bytes)
+  KnownName { key: key.utf8() else fail :damaged, instrument }
+}
+
+// The key is left as bytes. A lookup only compares it, and needn't check it as UTF-8 or copy it.
+fn split_known_name(bytes: [u8]) -> (Instrument, [u8]) fails Unreadable {
+  claim every name: KnownName {
+    if bytes == known_name_row(name) {
+      succeeds and result.0 == name.instrument and result.1 == name.key.bytes
+    }
   }
 
   var row = cursor.new(bytes)
-  instrument = Instrument.of(read_number(edit row)) else fail :damaged
-  KnownName { key: row.rest.utf8() else fail :damaged, instrument }
+  instrument = Instrument.of(read_varint(edit row)) else fail :damaged
+  (instrument, row.rest)
 }
 
 pub fn Pack.recipe(self, id: RecipeId) -> Recipe fails Unreadable {
@@ -380,9 +394,9 @@ fn decode_recipe(bytes: [u8], instrument_count: Size) -> Recipe fails Unreadable
     invariant previous
       == if items.last() is some(item) { item.instrument } else { instrument_count + 1 }
 
-    gap = read_number(edit row)
+    gap = read_varint(edit row)
     if not (1 <= gap < previous) { fail :damaged }
-    quantity = Quantity.of(read_number(edit row)) else fail :damaged
+    quantity = Quantity.of(read_varint(edit row)) else fail :damaged
     previous -= gap
     items.push(Item { instrument: previous, quantity })
   }
@@ -391,7 +405,7 @@ fn decode_recipe(bytes: [u8], instrument_count: Size) -> Recipe fails Unreadable
 }
 
 // What's on the bench and in no recipe has a number above all of the pack's, and no postings.
-pub fn Pack.postings(self, key: Key) -> List<Posting> fails Unreadable {
+pub fn Pack.postings(self, key: prefix.Key) -> List<Posting> fails Unreadable {
   if key > @instrument_count() { return [] }
   decode_postings(@index.row(key) else fail :damaged)
 }
@@ -424,13 +438,13 @@ fn read_posting(edit row: Cursor) -> Posting fails Unreadable {
     }
   }
 
-  recipe = RecipeId.of(read_number(edit row)) else fail :damaged
-  ahead = Size.of(read_number(edit row)) else fail :damaged
-  rest = PieceCount.of(read_number(edit row)) else fail :damaged
+  recipe = RecipeId.of(read_varint(edit row)) else fail :damaged
+  ahead = Size.of(read_varint(edit row)) else fail :damaged
+  rest = PieceCount.of(read_varint(edit row)) else fail :damaged
   Posting { recipe, place: Place { ahead, rest } }
 }
 
-fn read_number(edit row: Cursor) -> Int fails Unreadable {
+fn read_varint(edit row: Cursor) -> Int fails Unreadable {
   claim every number: Int {
     if number >= 0 and (old row.rest).starts_with(varint(number)) {
       succeeds and result == number and old row.rest == varint(number) + row.rest

@@ -3,8 +3,8 @@ part of packs
 spec fn Pack.has_contents(self, contents: Contents) -> Bool {
   @limit == contents.limit
     and @used_count == contents.used_count
-    and @names.holds(contents.names)
-    and @numbers.holds(contents.numbers)
+    and @main_names.holds(contents.main_names)
+    and @known.holds(contents.known)
     and @recipes.holds(contents.recipes)
     and @index.holds(contents.index)
 }
@@ -12,8 +12,8 @@ spec fn Pack.has_contents(self, contents: Contents) -> Bool {
 spec fn Contents.are_rows_of(self, catalog: Catalog, index: [List<Posting>]) -> Bool {
   names = catalog.instruments
   index.size == names.size + 1
-    and @names == names.map(name => name.text.bytes)
-    and @numbers == catalog.known.map(name => number_row(name))
+    and @main_names == names.map(name => name.text.bytes)
+    and @known == catalog.known.map(name => known_name_row(name))
     and @recipes == catalog.recipes.map(recipe => recipe_row(recipe, names.size))
     and @index == index.map(postings => postings_row(postings))
 }
