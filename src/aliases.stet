@@ -1,7 +1,8 @@
 // Reads the names file, each of whose rows gives an instrument's main name and another name for it.
 import csv
-import ./fields { BadLine, Register }
+import ./fields { BadLine }
 import ./sheets
+import ./registers { Register }
 
 fn read_rows(text: Str) -> Register {
   claim if succeeds { sheets.has_one_line_cells(csv.without_bom(text, true)) }

@@ -2,9 +2,10 @@
 part proofs/catalogs
 
 import csv
-import ./fields { BadLine, Name, Problem, Register, Spelling, total_of }
+import ./fields { BadLine, Name, Problem, Spelling, total_of }
 import ./sheets
 import ./trays { Instrument, Item, Quantity, Tray, quantity_of }
+import ./registers { Register }
 
 pub data Recipe { name: Spelling, tray: Tray }
 
@@ -74,9 +75,9 @@ type Draft {
   claim @recipes.has_only_main_names()
 
 fn Draft.add_row(edit self, recipe: Str, instrument: Str, quantity: Str) {
-  at = @recipes.position_of(recipe)
+  at = @recipes.parse_and_add(recipe)
   if at == @contents.size { @contents.push(Map()) }
-  position = @instruments.position_of(instrument)
+  position = @instruments.parse_and_add(instrument)
   fields.tally(edit @contents[at], position, fields.parse_quantity(quantity))
 }
 

@@ -6,11 +6,12 @@ import ./aliases
 import ./benches
 import ./catalogs { Catalog }
 import ./failures { Failure }
-import ./fields { BadLine, Register }
+import ./fields { BadLine }
 import ./outputs
 import ./packs { Unreadable }
 import ./report
 import ./search
+import ./registers { Register }
 
 // Identifies an unlabeled instrument tray from its contents.
 type Command =

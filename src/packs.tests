@@ -1,7 +1,8 @@
 import ./aliases
 import ./piles { Limit, Pile, csv_of }
+import ./registers { Register }
 
-fn other_names(pile: Pile) -> fields.Register {
+fn other_names(pile: Pile) -> Register {
   aliases.parse("name,instrument\n" + pile.map(piece => "Part {piece},Tool {piece}\n").join(""))
 }
 
