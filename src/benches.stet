@@ -1,7 +1,8 @@
 // Reads what the technician has on the bench: a line such as "Probe" or "2 x Kelly clamp" for each
 // instrument.
-import ./fields { BadLine, Name, Problem, total_of }
+import ./fields { BadLine, Name, Problem }
 import ./packs { Pack, Unreadable }
+import ./tallies { total_of }
 import ./trays { Instrument, Item, Quantity, Tray, quantity_of }
 
 const digits = ascii_set("0123456789")
@@ -226,21 +227,15 @@ fn parse_lines(pack: Pack, lines: [Str]) -> Bench {
     if typed.is_blank() { continue }
     {
       item = parse_item(pack, typed, edit strays)
-      fields.tally(edit totals, item.instrument, item.quantity)
+      tallies.tally(edit totals, item.instrument, item.quantity)
       spec seen = seen + [item]
     } catch Problem(problem) {
       fail BadLine { line: at + 1, problem }
     }
   }
 
-  items = totals.map((instrument, quantity) => Item { instrument, quantity })
-  prove every instrument: Size {
-    quantity_of(items, instrument) == total_of(totals, instrument)
-  } by {
-    fields.total_is_kept(totals, instrument, items, instrument)
-  }
-
-  Bench { tray: Tray(items), strays: strays.values() }
+  tray = tallies.to_tray(totals, instrument => Instrument(instrument))
+  Bench { tray, strays: strays.values() }
 }
 
 // Decodes the input, with an LF for each line break, and no invisible characters.

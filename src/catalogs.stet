@@ -2,8 +2,9 @@
 part proofs/catalogs
 
 import csv
-import ./fields { BadLine, Name, Problem, Spelling, total_of }
+import ./fields { BadLine, Name, Problem, Spelling }
 import ./sheets
+import ./tallies { total_of }
 import ./trays { Instrument, Item, Quantity, Tray, quantity_of }
 import ./registers { Register }
 
@@ -78,7 +79,7 @@ fn Draft.add_row(edit self, recipe: Str, instrument: Str, quantity: Str) {
   at = @recipes.parse_and_add(recipe)
   if at == @contents.size { @contents.push(Map()) }
   position = @instruments.parse_and_add(instrument)
-  fields.tally(edit @contents[at], position, fields.parse_quantity(quantity))
+  tallies.tally(edit @contents[at], position, fields.parse_quantity(quantity))
 }
 
 spec fn Draft.use_count(self, position: Int) -> Int {
@@ -143,12 +144,7 @@ fn renumbered(totals: Map<Size, Quantity>, numbers: [Instrument]) -> Tray {
     quantity_of(result.items, number) == total_of(totals, position)
   }
 
-  items = totals.map((position, quantity) => Item { instrument: numbers[position], quantity })
-  prove every position, number in numbers {
-    quantity_of(items, number) == total_of(totals, position)
-  }
-
-  Tray(items)
+  tallies.to_tray(totals, position => numbers[position])
 }
 
 fn known_names(register: Register, numbers: [Instrument]) -> List<KnownName> {

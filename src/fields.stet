@@ -1,7 +1,7 @@
 // The names and quantities that people type, in recipes and on the bench, and their mistakes.
 import csv
 import unicode
-import ./trays { Item, Quantity, max_quantity, quantity_of }
+import ./trays { Quantity, max_quantity }
 
 // A name as it's printed, which can't be mistaken for a blank line or spill onto another.
 pub type Spelling = Text where is_printable(it)
@@ -96,35 +96,4 @@ pub fn parse_quantity(typed: Str) -> Quantity {
 
   number = typed.trim().parse_digits(10) else fail Problem.bad_quantity
   Quantity.of(number) else fail Problem.bad_quantity
-}
-
-pub spec fn total_of(totals: Map<Size, Quantity>, instrument: Int) -> Int {
-  totals.get(instrument) else 0
-}
-
-// Counts some more of an instrument, which may have been listed already.
-pub fn tally(edit totals: Map<Size, Quantity>, instrument: Size, quantity: Quantity) {
-  spec before = total_of(old totals, instrument)
-  claim succeeds == (before + quantity <= max_quantity)
-  claim every other: Size {
-    total_of(totals, other)
-      == total_of(old totals, other) + if succeeds and other == instrument { quantity } else { 0 }
-  }
-
-  so_far: Int = totals.get(instrument) else 0
-  totals[instrument] = Quantity.of(so_far + quantity) else fail Problem.too_many
-}
-
-// If each total becomes an item, and only `key`'s becomes `instrument`, they have the same
-// quantity.
-pub proof fn total_is_kept(totals: Map<Size, Quantity>, key: Int, items: [Item], instrument: Int) {
-  spec entries = totals.entry_list()
-
-  require items.size == entries.size
-  require every at, item in items {
-    item.quantity == entries[at].value
-      and (item.instrument == instrument) == (entries[at].key == key)
-  }
-
-  claim quantity_of(items, instrument) == total_of(totals, key)
 }
