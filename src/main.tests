@@ -6,12 +6,39 @@ import server/scenarios {
 import ./piles { Limit }
 import ./wards { Few, Ward }
 
+// What to pack, and the end of the summary that `pack` gives for it.
+data Sample { recipes: Text, names: Text? = none, options: Text = "", summary: Text }
+
 const demo_recipes: [u8] = embed "../demo/recipes.csv"
+
+const demo = Sample {
+  recipes: demo_recipes.utf8_lossy(),
+  summary: "5 recipes and 11 instruments, indexed for up to 6 differences",
+}
+
+const snap_and_saw = "name,instrument\nSnap,Mosquito clamp\n40117,Bone saw\n"
 const demo_bench: [u8] = embed "../demo/bench.txt"
 
+// Runs the scene on a machine that has the demo's recipes in recipes.csv.
 fn with_tool(scene: fn()) {
   scenarios.run(main, autostart: false, () => {
     write_file("recipes.csv", demo_recipes)
+    scene()
+  })
+}
+
+// Runs the scene once the sample is in recipes.csv, and has been packed into the file trays.
+fn with_pack(sample: Sample, scene: fn()) {
+  with_tool(() => {
+    write_file("recipes.csv", sample.recipes)
+    var command = "pack recipes.csv -o trays {sample.options}"
+    if sample.names is some(names) {
+      write_file("names.csv", names)
+      command.add(" --names names.csv")
+    }
+
+    expect run_command(command) == CommandResult { stderr: "Packed {sample.summary}.\n" }
+    if sample.names is not none { scenarios.remove_file("names.csv") }  // `find` doesn't need it.
     scene()
   })
 }
@@ -45,19 +72,26 @@ test "pack refuses bad recipes, and writes nothing" with scenarios {
   })
 }
 
-test "pack doesn't overwrite its input, and reports a pack that it can't write" with scenarios {
+test "pack doesn't overwrite an input, even one that starts like a pack" with scenarios {
+  (text, arguments) = each(
+    (demo.recipes, "in.csv"),
+    ("TRAYS,recipe,instrument,quantity\n,Minor,Saw,1\n", "in.csv"),
+    ("name,instrument\n", "recipes.csv --names in.csv"),
+    ("TRAYS,name,instrument\n", "recipes.csv --names in.csv"),
+  )
+
+  out = each("in.csv", "./in.csv")
   with_tool(() => {
-    expect run_command("pack recipes.csv -o ./recipes.csv")
-      == refusal("the pack would overwrite recipes.csv")
-    expect read_file_bytes("recipes.csv") == copy demo_recipes
-    expect run_command("pack recipes.csv -o nowhere/trays").exit_code == 3
+    write_file("in.csv", text)
+    before = all_files()
+    expect run_command("pack {arguments} -o {out}") == refusal("the pack would overwrite in.csv")
+    expect all_files() == before
   })
 }
 
-fn with_demo_pack(scene: fn()) {
+test "pack reports a pack that it can't write" with scenarios {
   with_tool(() => {
-    expect run_command("pack recipes.csv -o trays").exit_code == 0
-    scene()
+    expect run_command("pack recipes.csv -o nowhere/trays").exit_code == 3
   })
 }
 
@@ -83,7 +117,7 @@ test "find prints the close recipes, their changes and the ties" with scenarios 
     Checked 3 of 5 recipes, and found 3 within 6 differences.
 
     """
-  with_demo_pack(() => {
+  with_pack(demo, () => {
     write_file("bench", demo_bench)
     expect run_command("find trays bench") == CommandResult { stdout: expected }
     expect run_command("find trays", input: demo_bench) == CommandResult { stdout: expected }
@@ -99,7 +133,7 @@ test "find points out unknown names, and exits with 1 if nothing is close" with 
     Checked 0 of 5 recipes, and found none within 1 difference.
 
     """
-  with_demo_pack(() => {
+  with_pack(demo, () => {
     expect run_command("find trays -d 1", input: "2 x Kely clamp")
       == CommandResult { exit_code: 1, stdout: expected }
   })
@@ -165,7 +199,7 @@ test "pack and find agree with the model, whichever of them sets the limit" (
 }
 
 test "find refuses a bad bench or a bad pack" with scenarios {
-  with_demo_pack(() => {
+  with_pack(demo, () => {
     expect run_command("find trays", input: "\n") == refusal("bench: it has no instruments")
     expect run_command("find trays lost") == refusal("lost: no such file or folder")
     expect run_command("find trays", input: "Saw\nSaw\u{7}")
@@ -181,7 +215,7 @@ test "find refuses a bad bench or a bad pack" with scenarios {
 }
 
 fn with_new_recipes(scene: fn()) {
-  with_demo_pack(() => {
+  with_pack(demo, () => {
     write_file("bench", demo_bench)
     write_file("new.csv", "recipe,instrument,quantity\nClamps,Mosquito clamp,3\n")
     scene()
@@ -197,6 +231,11 @@ test "a repack can run beside a search or another repack" with scenarios {
   with_new_recipes(() => check_concurrent(other, "pack new.csv -o trays", reads: [
     "find trays bench",
   ]))
+}
+
+const minor = Sample {
+  recipes: minor_recipe,
+  summary: "1 recipe and 4 instruments, indexed for up to 6 differences",
 }
 
 const minor_recipe = "recipe,instrument,quantity,notes\nMinor,Probe,1,inspect\r\n"
@@ -226,9 +265,7 @@ test "a cell that spans lines is refused where it begins, and the old pack stays
     Checked 1 of 1 recipe, and found 1 within 6 differences.
 
     """
-  with_tool(() => {
-    write_file("good.csv", minor_recipe)
-    expect run_command("pack good.csv -o trays").exit_code == 0
+  with_pack(minor, () => {
     before = all_files()
     for (text, line) in [(ditto_marks, 3), (inches, 4), (note, 2)] {
       write_file("bad.csv", text)
@@ -262,7 +299,7 @@ test "pack replaces a file just if it's empty or find takes it for a pack" (
   kept: StartSize?,
   added: List<u8>,
 ) with scenarios {
-  with_demo_pack(() => {
+  with_pack(demo, () => {
     pack = read_file_bytes("trays") else panic("no pack was written")
     contents = concat([pack[..kept else pack.size], added])
     write_file("out", contents)
@@ -281,21 +318,12 @@ test "pack replaces a file just if it's empty or find takes it for a pack" (
 }
 
 test "an empty file, a damaged pack and another version's pack are replaced" with scenarios {
-  with_demo_pack(() => {
+  with_pack(demo, () => {
     for contents in ["", "TRAYS", "TRAYS\u{3}damaged", "TRAYS\u{2}made by an older version"] {
       write_file("out", contents)
       expect run_command("pack recipes.csv -o out").exit_code == 0
       expect read_file_bytes("out") == read_file_bytes("trays")
     }
-  })
-}
-
-test "pack doesn't overwrite its input, even if that starts like a pack" with scenarios {
-  text = "TRAYS,recipe,instrument,quantity\n,Minor,Saw,1\n"
-  with_tool(() => {
-    write_file("t.csv", text)
-    expect run_command("pack t.csv -o t.csv") == refusal("the pack would overwrite t.csv")
-    expect scenarios.read_file("t.csv") == text
   })
 }
 
@@ -336,9 +364,7 @@ test "8 x 8 gauze that's in no recipe is eight pieces, and 1 x 8 x 8 gauze is on
     Checked 1 of 1 recipe, and found 1 within 8 differences.
 
     """
-  with_tool(() => {
-    write_file("good.csv", minor_recipe)
-    expect run_command("pack good.csv -o trays").exit_code == 0
+  with_pack(minor, () => {
     expect run_command("find trays", input: "{complete}1 x 8 x 8 gauze\n")
       == CommandResult { stdout: one }
     expect run_command("find trays -d 8", input: "{complete}8 x 8 gauze\n")
@@ -346,6 +372,7 @@ test "8 x 8 gauze that's in no recipe is eight pieces, and 1 x 8 x 8 gauze is on
   })
 }
 
+// These use a mix of main names and other names.
 const mixed_recipes = """
   recipe,instrument,quantity
   Suture (Ward),Needle holder,1
@@ -383,23 +410,16 @@ const other_names = """
 
   """
 
-fn with_named_pack(scene: fn()) {
-  with_tool(() => {
-    write_file("recipes.csv", mixed_recipes)
-    write_file("names.csv", other_names)
-    expect run_command("pack recipes.csv -o trays --names names.csv") == CommandResult {
-      stderr: "Packed 4 recipes and 12 instruments, indexed for up to 6 differences.\n",
-    }
-
-    scenarios.remove_file("names.csv")  // `find` needs only the pack.
-    scene()
-  })
+const mixed = Sample {
+  recipes: mixed_recipes,
+  names: other_names,
+  summary: "4 recipes and 12 instruments, indexed for up to 6 differences",
 }
 
 test "a name for two instruments is refused, and the old pack stays" with scenarios {
   twice = "name,instrument\nSnap,Mosquito clamp\nSU2702,Mosquito clamp\n"
     + "SNAP,Kelly clamp\nSU2702,Skin hook\n"
-  with_named_pack(() => {
+  with_pack(mixed, () => {
     write_file("twice.csv", twice)
     write_file("chain.csv", "name,instrument\nHemostat,Snap\nSnap,Mosquito clamp\n")
     before = all_files()
@@ -410,16 +430,6 @@ test "a name for two instruments is refused, and the old pack stays" with scenar
     expect run_command("pack recipes.csv -o trays --names lost.csv")
       == refusal("lost.csv: no such file or folder")
     expect all_files() == before
-  })
-}
-
-test "pack doesn't overwrite its names file, even if that starts like a pack" with scenarios {
-  text = each("name,instrument\n", "TRAYS,name,instrument\n")
-  with_tool(() => {
-    write_file("n.csv", text)
-    expect run_command("pack recipes.csv -o ./n.csv --names n.csv")
-      == refusal("the pack would overwrite n.csv")
-    expect scenarios.read_file("n.csv") == text
   })
 }
 
@@ -442,7 +452,7 @@ test "any of an instrument's names will do, in recipes and on the bench" with sc
     Checked 3 of 4 recipes, and found 3 within 6 differences.
 
     """
-  with_named_pack(() => {
+  with_pack(mixed, () => {
     expect run_command("find trays", input: bench) == CommandResult { stdout: expected }
   })
 }
@@ -460,7 +470,7 @@ test "an instrument that's only in the names file is removed, by its main name" 
     Checked 1 of 4 recipes, and found 1 within 2 differences.
 
     """
-  with_named_pack(() => {
+  with_pack(mixed, () => {
     expect run_command("find trays -d 2", input: bench) == CommandResult { stdout: expected }
   })
 }
@@ -475,7 +485,7 @@ test "a misspelled name gets a hint, and still counts as unknown" with scenarios
     Checked 0 of 4 recipes, and found none within 6 differences.
 
     """
-  with_named_pack(() => {
+  with_pack(mixed, () => {
     expect run_command("find trays", input: bench)
       == CommandResult { exit_code: 1, stdout: expected }
   })
@@ -506,7 +516,7 @@ test "a hint gives each main name once, and a short name is allowed one edit" wi
     Checked 2 of 4 recipes, and found 2 within 4 differences.
 
     """
-  with_named_pack(() => {
+  with_pack(mixed, () => {
     expect run_command("find trays -d 4", input: bench) == CommandResult { stdout: expected }
   })
 }
@@ -535,7 +545,7 @@ test "only the closest names are hinted, and only five of them" with scenarios {
     Checked 1 of 4 recipes, and found 1 within 4 differences.
 
     """
-  with_named_pack(() => {
+  with_pack(mixed, () => {
     expect run_command("find trays -d 4", input: bench) == CommandResult { stdout: expected }
   })
 }
@@ -553,7 +563,7 @@ test "--top lists the closest recipe, and counts the rest" with scenarios {
     Not shown: 2 recipes.
 
     """
-  with_demo_pack(() => {
+  with_pack(demo, () => {
     expect run_command("find trays --top 1", input: demo_bench)
       == CommandResult { stdout: expected }
   })
@@ -583,7 +593,7 @@ test "--top lists a whole tie, whether N ends with it or inside it" with scenari
     Not shown: 2 recipes.
 
     """
-  with_demo_pack(() => {
+  with_pack(demo, () => {
     expect run_command("find trays -d 20 --top {top}", input: demo_bench)
       == CommandResult { stdout: expected }
   })
@@ -591,7 +601,7 @@ test "--top lists a whole tie, whether N ends with it or inside it" with scenari
 
 test "--top changes nothing if it leaves nothing out" with scenarios {
   top = each(2, 3, 4, Int.max_value())  // Three are found, and the last two of them tie.
-  with_demo_pack(() => {
+  with_pack(demo, () => {
     expect run_command("find trays --top {top}", input: demo_bench)
       == run_command("find trays", input: demo_bench)
   })
@@ -660,12 +670,7 @@ test "--top keeps other names, the opening lines and the exit code" with scenari
     Checked 0 of 5 recipes, and found none within 6 differences.
 
     """
-  with_tool(() => {
-    write_file("names.csv", "name,instrument\nSnap,Mosquito clamp\n40117,Bone saw\n")
-    expect run_command("pack recipes.csv -o trays --names names.csv") == CommandResult {
-      stderr: "Packed 5 recipes and 11 instruments, indexed for up to 6 differences.\n",
-    }
-
+  with_pack(Sample { ..demo, names: snap_and_saw }, () => {
     expect run_command("find trays --top 2", input: suture) == CommandResult { stdout: exact }
     expect run_command("find trays -d 4 --top 1", input: biopsy) == CommandResult { stdout: hinted }
     expect run_command("find trays --top 2", input: "40117\n")
@@ -674,7 +679,7 @@ test "--top keeps other names, the opening lines and the exit code" with scenari
 }
 
 test "--top takes only a whole number from 1 up, and is in the help" with scenarios {
-  with_demo_pack(() => {
+  with_pack(demo, () => {
     for option in ["--top 0", "--top -1", "--top 1.5", "--top two", "--top=", "--top"] {
       refused = run_command("find trays {option}", input: demo_bench)
       expect refused.exit_code == 2 and refused.stdout == "" and refused.stderr.contains("--top")
@@ -684,7 +689,8 @@ test "--top takes only a whole number from 1 up, and is in the help" with scenar
   })
 }
 
-const ward_recipes = """
+// Some of these names look as if they had a quantity.
+const gauze_recipes = """
   recipe,instrument,quantity
   Suture (Ward),Needle holder,1
   Suture (Ward),Adson forceps,1
@@ -710,16 +716,10 @@ const ward_recipes = """
 
   """
 
-fn with_ward_pack(scene: fn()) {
-  with_tool(() => {
-    write_file("recipes.csv", ward_recipes)
-    write_file("a.csv", "name,instrument\nSnap,Mosquito clamp\n40117,Bone saw\n")
-    expect run_command("pack recipes.csv -o trays --names a.csv") == CommandResult {
-      stderr: "Packed 5 recipes and 11 instruments, indexed for up to 6 differences.\n",
-    }
-
-    scene()
-  })
+const gauzes = Sample {
+  recipes: gauze_recipes,
+  names: snap_and_saw,
+  summary: "5 recipes and 11 instruments, indexed for up to 6 differences",
 }
 
 test "a count with no x gets a hint that keeps it, and is still an unknown name" with scenarios {
@@ -744,7 +744,7 @@ test "a count with no x gets a hint that keeps it, and is still an unknown name"
     Checked 2 of 5 recipes, and found 2 within 6 differences.
 
     """
-  with_ward_pack(() => {
+  with_pack(gauzes, () => {
     expect run_command("find trays", input: bench) == CommandResult { stdout: expected }
   })
 }
@@ -769,25 +769,15 @@ test "a count may be on either side of any known name, but has to be valid" with
     Checked 0 of 5 recipes, and found none within 2 differences.
 
     """
-  with_ward_pack(() => {
+  with_pack(gauzes, () => {
     expect run_command("find trays -d 2", input: bench)
       == CommandResult { exit_code: 1, stdout: expected }
   })
 }
 
-test "a second names file is refused, and doesn't replace the first" with scenarios {
-  with_ward_pack(() => {
-    write_file("b.csv", "name,instrument\nNeedle driver,Needle holder\n")
-    before = all_files()
-    refused = run_command("pack recipes.csv -o trays --names a.csv --names b.csv")
-    expect refused.exit_code == 2 and refused.stdout == ""
-    expect refused.stderr.contains("--names was given twice")
-    expect all_files() == before
-  })
-}
-
 test "no option may be given twice, however it's spelled, and no operand is spare" with scenarios {
   (command, message) = each(
+    ("pack recipes.csv -o trays --names a.csv --names b.csv", "--names was given twice"),
     ("pack recipes.csv -o new --names a.csv --names=a.csv", "--names was given twice"),
     ("pack recipes.csv -o new -o trays", "--out was given twice"),
     ("pack -o new recipes.csv --out other", "--out was given twice"),
@@ -798,7 +788,9 @@ test "no option may be given twice, however it's spelled, and no operand is spar
     ("find trays a.csv recipes.csv", "too many arguments"),
   )
 
-  with_ward_pack(() => {
+  with_pack(demo, () => {
+    write_file("a.csv", snap_and_saw)
+    write_file("b.csv", "name,instrument\nNeedle driver,Needle holder\n")
     before = all_files()
     refused = run_command(command, input: "Probe\n")
     expect refused.exit_code == 2 and refused.stdout == "" and refused.stderr.contains(message)
@@ -818,7 +810,7 @@ test "a slip in a name that looks like a quantity gets a hint, and still counts 
     Checked 0 of 5 recipes, and found none within 6 differences.
 
     """
-  with_ward_pack(() => {
+  with_pack(gauzes, () => {
     expect run_command("find trays", input: "10 × 10 gauze\nProbe\n10 x 10 gauz\n")
       == CommandResult { exit_code: 1, stdout: expected }
   })
@@ -840,7 +832,7 @@ test "a whole line is compared as it was typed, and not with its name's total" w
     Checked 0 of 5 recipes, and found none within 2 differences.
 
     """
-  with_ward_pack(() => {
+  with_pack(gauzes, () => {
     expect run_command("find trays -d 2", input: bench)
       == CommandResult { exit_code: 1, stdout: expected }
   })
@@ -861,7 +853,7 @@ test "only the first 100 unknown names get hints, and the rest are still counted
       Checked 0 of 5 recipes, and found none within 6 differences.
 
       """
-  with_ward_pack(() => {
+  with_pack(gauzes, () => {
     expect run_command("find trays", input: bench)
       == CommandResult { exit_code: 1, stdout: expected }
   })
@@ -873,15 +865,10 @@ const exported_recipes = "\u{feff}Quantity,Notes,Instrument,Recipe\r\n2,,Kelly c
   + "1,,Probe,Biopsy\r\n1,,Skin hook,Biopsy\r\n1,spare,kelly  CLAMP,MINOR\r\n1,,3 handle,Knife\r\n"
   + "1,,2 x 3 handle,Knife\r\n1,,P\u{e9}an,Single clamp\r\n"
 
-fn with_exported_pack(scene: fn()) {
-  with_tool(() => {
-    write_file("recipes.csv", exported_recipes)
-    expect run_command("pack recipes.csv -o trays -d 2") == CommandResult {
-      stderr: "Packed 4 recipes and 7 instruments, indexed for up to 2 differences.\n",
-    }
-
-    scene()
-  })
+const exported = Sample {
+  recipes: exported_recipes,
+  options: "-d 2",
+  summary: "4 recipes and 7 instruments, indexed for up to 2 differences",
 }
 
 test "a pasted bench is read, and a limit above the index's checks every recipe" with scenarios {
@@ -896,7 +883,7 @@ test "a pasted bench is read, and a limit above the index's checks every recipe"
         add    1 x Mayo scissors, 6"
 
     """
-  with_exported_pack(() => {
+  with_pack(exported, () => {
     expect run_command("find trays", input: bench) == CommandResult {
       stdout: "{tie}\nChecked 2 of 4 recipes, and found 2 within 2 differences.\n",
     }
@@ -921,7 +908,7 @@ test "a small recipe is found though it shares nothing with the bench" with scen
     Checked 1 of 4 recipes, and found 1 within 2 differences.
 
     """
-  with_exported_pack(() => {
+  with_pack(exported, () => {
     expect run_command("find trays", input: "Spork\n") == CommandResult { stdout: expected }
   })
 }
@@ -929,7 +916,7 @@ test "a small recipe is found though it shares nothing with the bench" with scen
 test "a line with two meanings is refused, with the way to write each" with scenarios {
   reason = "this is one instrument's name, and a quantity of another. "
     + `Write "1 x 2 x 3 handle" for the first, or a line for each piece of the second`
-  with_exported_pack(() => {
+  with_pack(exported, () => {
     expect run_command("find trays", input: "Probe\n\n2 x 3 handle\n")
       == refusal("bench: line 3: {reason}")
   })
@@ -945,7 +932,7 @@ test "a damaged pack is refused until it's made again" with scenarios {
     Checked 1 of 4 recipes, and found 1 within 0 differences.
 
     """
-  with_exported_pack(() => {
+  with_pack(exported, () => {
     write_file("broken", "TRAYS\u{3}cut short")
     expect run_command("find broken", input: "Probe\n")
       == refusal("broken: it's damaged. Make it again with `tray pack`")
