@@ -3,32 +3,22 @@ import file_details
 import server/scenarios {
   CommandResult, check_all_or_nothing, check_concurrent, read_file_bytes, run_command, write_file,
 }
+import ./end_to_end/samples {
+  Sample, demo, demo_bench, exported, gauzes, minor, mixed, snap_and_saw,
+}
 import ./piles { Limit }
 import ./wards { Few, Ward }
 
-// What to pack, and the end of the summary that `pack` gives for it.
-data Sample { recipes: Text, names: Text? = none, options: Text = "", summary: Text }
-
-const demo_recipes: [u8] = embed "../demo/recipes.csv"
-
-const demo = Sample {
-  recipes: demo_recipes.utf8_lossy(),
-  summary: "5 recipes and 11 instruments, indexed for up to 6 differences",
-}
-
-const snap_and_saw = "name,instrument\nSnap,Mosquito clamp\n40117,Bone saw\n"
-const demo_bench: [u8] = embed "../demo/bench.txt"
-
 // Runs the scene on a machine that has the demo's recipes in recipes.csv.
-fn with_tool(scene: fn()) {
+pub fn with_tool(scene: fn()) {
   scenarios.run(main, autostart: false, () => {
-    write_file("recipes.csv", demo_recipes)
+    write_file("recipes.csv", demo.recipes)
     scene()
   })
 }
 
 // Runs the scene once the sample is in recipes.csv, and has been packed into the file trays.
-fn with_pack(sample: Sample, scene: fn()) {
+pub fn with_pack(sample: Sample, scene: fn()) {
   with_tool(() => {
     write_file("recipes.csv", sample.recipes)
     var command = "pack recipes.csv -o trays {sample.options}"
@@ -43,11 +33,13 @@ fn with_pack(sample: Sample, scene: fn()) {
   })
 }
 
-fn refusal(message: Str) -> CommandResult {
+pub fn refusal(message: Str) -> CommandResult {
   CommandResult { exit_code: 2, stderr: "tray: {message}\n" }
 }
 
-fn all_files() -> Map<Text, List<u8>> { scenarios.main_host().edit_disk(disk => copy disk.files) }
+pub fn all_files() -> Map<Text, List<u8>> {
+  scenarios.main_host().edit_disk(disk => copy disk.files)
+}
 
 test "pack writes a pack, and says what's in it" with scenarios {
   with_tool(() => {
@@ -233,14 +225,6 @@ test "a repack can run beside a search or another repack" with scenarios {
   ]))
 }
 
-const minor = Sample {
-  recipes: minor_recipe,
-  summary: "1 recipe and 4 instruments, indexed for up to 6 differences",
-}
-
-const minor_recipe = "recipe,instrument,quantity,notes\nMinor,Probe,1,inspect\r\n"
-  + "Minor,Kelly clamp,2,\"\"\"\"\r\nMinor,Bone saw,1,\"blade, 6\"\"\"\r\nMinor,Towel clip,4,\r\n"
-
 test "a cell that spans lines is refused where it begins, and the old pack stays" with scenarios {
   ditto_marks = """
     recipe,instrument,quantity,notes
@@ -370,50 +354,6 @@ test "8 x 8 gauze that's in no recipe is eight pieces, and 1 x 8 x 8 gauze is on
     expect run_command("find trays -d 8", input: "{complete}8 x 8 gauze\n")
       == CommandResult { stdout: eight }
   })
-}
-
-// These use a mix of main names and other names.
-const mixed_recipes = """
-  recipe,instrument,quantity
-  Suture (Ward),Needle holder,1
-  Suture (Ward),mosquito clamp,4
-  Suture (Ward),Mayo scissors,1
-  Suture (ER),Needle driver,1
-  Suture (ER),Snap,3
-  Suture (ER),Mosquito clamp,1
-  Suture (ER),Mayo scissors,1
-  Biopsy,Needle holder,1
-  Biopsy,Snap,2
-  Biopsy,Skin hook,1
-  Biopsy,Adson forceps,1
-  Dilation,Hegar 3,1
-  Dilation,Hegar 4,1
-  Dilation,Hegar 5,1
-  Dilation,Hegar 6,1
-  Dilation,Hegar 7,1
-  Dilation,Hegar 8,1
-  Dilation,Hegar 9,1
-
-  """
-
-const other_names = """
-  Instrument,Name,maker
-  Mosquito clamp,Snap,
-  Mosquito clamp,SU2702,Acme
-  Mosquito clamp,SU2703,Acme
-
-  MOSQUITO CLAMP,snap,
-  Needle holder,Needle driver,
-  Adson forceps,1 x 2 Adson,
-  Bone saw,40117,Acme
-  Bone saw,bone saw,
-
-  """
-
-const mixed = Sample {
-  recipes: mixed_recipes,
-  names: other_names,
-  summary: "4 recipes and 12 instruments, indexed for up to 6 differences",
 }
 
 test "a name for two instruments is refused, and the old pack stays" with scenarios {
@@ -689,39 +629,6 @@ test "--top takes only a whole number from 1 up, and is in the help" with scenar
   })
 }
 
-// Some of these names look as if they had a quantity.
-const gauze_recipes = """
-  recipe,instrument,quantity
-  Suture (Ward),Needle holder,1
-  Suture (Ward),Adson forceps,1
-  Suture (Ward),Mosquito clamp,4
-  Suture (Ward),Towel clip,2
-  Suture (Ward),Mayo scissors,1
-  Suture (Plastics),Needle holder,1
-  Suture (Plastics),Adson forceps,1
-  Suture (Plastics),Mosquito clamp,4
-  Suture (Plastics),Towel clip,2
-  Suture (Plastics),Iris scissors,1
-  Skin Biopsy,Needle holder,1
-  Skin Biopsy,Adson forceps,1
-  Skin Biopsy,Mosquito clamp,2
-  Skin Biopsy,Towel clip,2
-  Skin Biopsy,Iris scissors,1
-  Skin Biopsy,Skin hook,1
-  Dressing,10 x 10 gauze,1
-  Dressing,Probe,1
-  Packing,2 x 2 gauze,2
-  Packing,4 x 4 gauze,2
-  Packing,Probe,1
-
-  """
-
-const gauzes = Sample {
-  recipes: gauze_recipes,
-  names: snap_and_saw,
-  summary: "5 recipes and 11 instruments, indexed for up to 6 differences",
-}
-
 test "a count with no x gets a hint that keeps it, and is still an unknown name" with scenarios {
   bench = "Needle holder\nAdson forceps\n4 Mosquito clamp\n2 x Towel clip\nIris scissors\n"
   expected = """
@@ -857,18 +764,6 @@ test "only the first 100 unknown names get hints, and the rest are still counted
     expect run_command("find trays", input: bench)
       == CommandResult { exit_code: 1, stdout: expected }
   })
-}
-
-// A spreadsheet's export, with a byte-order mark, its own order of columns, and a blank row.
-const exported_recipes = "\u{feff}Quantity,Notes,Instrument,Recipe\r\n2,,Kelly clamp,Minor\r\n"
-  + "1,curved,\"Mayo scissors, 6\"\"\",Minor\r\n,,,\r\n1,,Probe,Minor\r\n3,,Kelly clamp,Biopsy\r\n"
-  + "1,,Probe,Biopsy\r\n1,,Skin hook,Biopsy\r\n1,spare,kelly  CLAMP,MINOR\r\n1,,3 handle,Knife\r\n"
-  + "1,,2 x 3 handle,Knife\r\n1,,P\u{e9}an,Single clamp\r\n"
-
-const exported = Sample {
-  recipes: exported_recipes,
-  options: "-d 2",
-  summary: "4 recipes and 7 instruments, indexed for up to 2 differences",
 }
 
 test "a pasted bench is read, and a limit above the index's checks every recipe" with scenarios {
