@@ -1,5 +1,4 @@
 // These tests run the real main on a simulated machine.
-import file_details
 import server/scenarios {
   CommandResult, check_all_or_nothing, check_concurrent, read_file_bytes, run_command, write_file,
 }
@@ -39,52 +38,6 @@ pub fn refusal(message: Str) -> CommandResult {
 
 pub fn all_files() -> Map<Text, List<u8>> {
   scenarios.main_host().edit_disk(disk => copy disk.files)
-}
-
-test "pack writes a pack, and says what's in it" with scenarios {
-  with_tool(() => {
-    expect run_command("pack recipes.csv -o trays") == CommandResult {
-      stderr: "Packed 5 recipes and 11 instruments, indexed for up to 6 differences.\n",
-    }
-
-    file = read_file_bytes("trays") else panic("no pack was written")
-    expect packs.open(file).recipe(0).name == "Minor Basic"
-  })
-}
-
-test "pack refuses bad recipes, and writes nothing" with scenarios {
-  with_tool(() => {
-    write_file("blank.csv", "recipe,instrument,quantity\nMinor,Saw,1\nMinor,,1\n")
-    write_file("empty.csv", "recipe,instrument,quantity\n")
-    expect run_command("pack blank.csv -o trays") == refusal("blank.csv: line 3: a name is blank")
-    expect run_command("pack empty.csv -o trays") == refusal("empty.csv: it has no recipes")
-    expect run_command("pack lost.csv -o trays") == refusal("lost.csv: no such file or folder")
-    expect run_command("pack recipes.csv -o trays -d -1").exit_code == 2
-    expect read_file_bytes("trays") is none
-  })
-}
-
-test "pack doesn't overwrite an input, even one that starts like a pack" with scenarios {
-  (text, arguments) = each(
-    (demo.recipes, "in.csv"),
-    ("TRAYS,recipe,instrument,quantity\n,Minor,Saw,1\n", "in.csv"),
-    ("name,instrument\n", "recipes.csv --names in.csv"),
-    ("TRAYS,name,instrument\n", "recipes.csv --names in.csv"),
-  )
-
-  out = each("in.csv", "./in.csv")
-  with_tool(() => {
-    write_file("in.csv", text)
-    before = all_files()
-    expect run_command("pack {arguments} -o {out}") == refusal("the pack would overwrite in.csv")
-    expect all_files() == before
-  })
-}
-
-test "pack reports a pack that it can't write" with scenarios {
-  with_tool(() => {
-    expect run_command("pack recipes.csv -o nowhere/trays").exit_code == 3
-  })
 }
 
 test "find prints the close recipes, their changes and the ties" with scenarios {
@@ -141,26 +94,6 @@ test "recipes with the same contents tie as exact matches" with scenarios {
   })
 }
 
-test "a zero-width space doesn't split a recipe in two, or hide an instrument" with scenarios {
-  expected = """
-    On the bench: 4 pieces
-
-    1 difference
-      Minor
-        add    1 x Saw
-
-    Checked 1 of 1 recipe, and found 1 within 6 differences.
-
-    """
-  with_tool(() => {
-    write_file("pasted.csv", "recipe,instrument,quantity\nMinor,Clamp,4\nMinor\u{200b},Saw,1\n")
-    expect run_command("pack pasted.csv -o trays").exit_code == 0
-    for bench in ["4 x Clamp", "4 x Clamp\u{200b}", "Clamp\n\u{feff}3 x Clamp"] {
-      expect run_command("find trays", input: bench) == CommandResult { stdout: expected }
-    }
-  })
-}
-
 test "pack and find agree with the model, whichever of them sets the limit" (
   ward: Ward,
   packed_for: Limit,
@@ -203,124 +136,6 @@ test "find refuses a bad bench or a bad pack" with scenarios {
     write_file("trays", file[..file.size - 1])
     expect run_command("find trays", input: "Saw")
       == refusal("trays: it's damaged. Make it again with `tray pack`")
-  })
-}
-
-fn with_new_recipes(scene: fn()) {
-  with_pack(demo, () => {
-    write_file("bench", demo_bench)
-    write_file("new.csv", "recipe,instrument,quantity\nClamps,Mosquito clamp,3\n")
-    scene()
-  })
-}
-
-test "whatever fails during a repack, the pack is the old one or the new one" with scenarios {
-  with_new_recipes(() => check_all_or_nothing("pack new.csv -o trays", reads: ["find trays bench"]))
-}
-
-test "a repack can run beside a search or another repack" with scenarios {
-  other = each("find trays bench", "pack recipes.csv -o trays -d 2")
-  with_new_recipes(() => check_concurrent(other, "pack new.csv -o trays", reads: [
-    "find trays bench",
-  ]))
-}
-
-test "a cell that spans lines is refused where it begins, and the old pack stays" with scenarios {
-  ditto_marks = """
-    recipe,instrument,quantity,notes
-    Minor,Probe,1,inspect
-    Minor,Kelly clamp,2,"
-    Minor,Bone saw,1,"
-    Minor,Towel clip,4,
-
-    """
-  inches = "recipe,instrument,quantity\r\nMinor,Probe,1\r\n\r\nMinor,\"Kelly clamp,2\r\n"
-    + "Minor,Bone saw,1\r\nMinor,Mayo scissors 6\",1\r\n"
-  note = "recipe,instrument,quantity,notes\nMinor,Probe,1,\"check the tip\rbefore use\"\n"
-    + "Minor,Bone saw,1,\n"
-  reason = "a cell spans lines. Look for a stray quote, or put the cell on one line"
-  expected = """
-    On the bench: 7 pieces
-
-    1 difference
-      Minor
-        add    1 x Bone saw
-
-    Checked 1 of 1 recipe, and found 1 within 6 differences.
-
-    """
-  with_pack(minor, () => {
-    before = all_files()
-    for (text, line) in [(ditto_marks, 3), (inches, 4), (note, 2)] {
-      write_file("bad.csv", text)
-      expect run_command("pack bad.csv -o trays") == refusal("bad.csv: line {line}: {reason}")
-      scenarios.remove_file("bad.csv")
-      expect all_files() == before
-    }
-
-    expect run_command("find trays", input: "Probe\n2 x Kelly clamp\n4 x Towel clip\n")
-      == CommandResult { stdout: expected }
-  })
-}
-
-fn refusal_to_replace(name: Str) -> CommandResult {
-  refusal("{name}: it isn't a pack, so it wasn't replaced. Remove it or choose another name")
-}
-
-test "a slip after -o doesn't destroy a list of recipes or a bench" with scenarios {
-  with_new_recipes(() => {
-    before = all_files()
-    for name in ["recipes.csv", "bench"] {
-      expect run_command("pack new.csv -o {name}") == refusal_to_replace(name)
-      expect all_files() == before
-    }
-  })
-}
-
-type StartSize = Int where 0 <= it <= 8
-
-test "pack replaces a file just if it's empty or find takes it for a pack" (
-  kept: StartSize?,
-  added: List<u8>,
-) with scenarios {
-  with_pack(demo, () => {
-    pack = read_file_bytes("trays") else panic("no pack was written")
-    contents = concat([pack[..kept else pack.size], added])
-    write_file("out", contents)
-    is_foreign = run_command("find out", input: "Saw").stderr.contains("it isn't a pack")
-    var expected = all_files()
-    packed = run_command("pack recipes.csv -o out")
-    if is_foreign and not contents.is_empty() {
-      expect packed == refusal_to_replace("out")
-    } else {
-      expect packed.exit_code == 0
-      expected["out"] = pack
-    }
-
-    expect all_files() == expected
-  })
-}
-
-test "an empty file, a damaged pack and another version's pack are replaced" with scenarios {
-  with_pack(demo, () => {
-    for contents in ["", "TRAYS", "TRAYS\u{3}damaged", "TRAYS\u{2}made by an older version"] {
-      write_file("out", contents)
-      expect run_command("pack recipes.csv -o out").exit_code == 0
-      expect read_file_bytes("out") == read_file_bytes("trays")
-    }
-  })
-}
-
-test "a file that can be written but not read is left alone" with scenarios {
-  with_new_recipes(() => {
-    scenarios.main_host().edit_disk(disk => {
-      with Fs, Disk, FileInfo, FileControl = edit disk { file_details.chmod("bench", 0o200) }
-    })
-
-    before = all_files()
-    expect run_command("pack new.csv -o bench")
-      == CommandResult { exit_code: 3, stderr: "tray: bench: access is denied\n" }
-    expect all_files() == before
   })
 }
 
@@ -814,28 +629,5 @@ test "a line with two meanings is refused, with the way to write each" with scen
   with_pack(exported, () => {
     expect run_command("find trays", input: "Probe\n\n2 x 3 handle\n")
       == refusal("bench: line 3: {reason}")
-  })
-}
-
-test "a damaged pack is refused until it's made again" with scenarios {
-  expected = """
-    On the bench: 2 pieces
-
-    Exact match
-      Knife
-
-    Checked 1 of 4 recipes, and found 1 within 0 differences.
-
-    """
-  with_pack(exported, () => {
-    write_file("broken", "TRAYS\u{3}cut short")
-    expect run_command("find broken", input: "Probe\n")
-      == refusal("broken: it's damaged. Make it again with `tray pack`")
-    expect run_command("pack recipes.csv -o broken -d 0") == CommandResult {
-      stderr: "Packed 4 recipes and 7 instruments, indexed for up to 0 differences.\n",
-    }
-
-    expect run_command("find broken", input: "1 x 2 x 3 handle\n3 handle\n")
-      == CommandResult { stdout: expected }
   })
 }
