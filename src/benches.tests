@@ -1,5 +1,4 @@
-import ./aliases
-import ./catalogs
+import ./setups { names_header, with_bench }
 
 const recipes = """
   recipe,instrument,quantity
@@ -11,12 +10,11 @@ const recipes = """
 
 // Returns what the bench was taken to hold, rarest first, with a ? after what's in no recipe.
 fn understood(typed: [u8], names: Str = "") -> List<(Int, Text)> {
-  file = packs.encode(catalogs.parse(recipes, aliases.parse("name,instrument\n{names}")), 2)
-  pack = packs.open(file)
-  bench = parse(pack, typed)
-  bench.tray.items.map(item => match bench.stray(pack, item.instrument) {
-    some(stray) => (Int(item.quantity), "{stray.name().text}?")
-    none => (Int(item.quantity), pack.instrument_name(item.instrument))
+  with_bench(recipes, names_header + names, 2, typed, (pack, bench) => {
+    bench.tray.items.map(item => match bench.stray(pack, item.instrument) {
+      some(stray) => (Int(item.quantity), "{stray.name().text}?")
+      none => (Int(item.quantity), pack.instrument_name(item.instrument))
+    })
   })
 }
 

@@ -1,16 +1,13 @@
-import ./aliases
-import ./benches
-import ./catalogs
 import ./report
 import ./search
+import ./setups { names_header, with_bench }
 
 fn opening_lines(typed: Str, in_recipes: [Text], name_rows: [Text]) -> List<Text> {
   recipes = "recipe,instrument,quantity\n" + in_recipes.map(name => "Set,{name},1\n").join("")
-  names = aliases.parse("name,instrument\n" + name_rows.join("\n"))
-  file = packs.encode(catalogs.parse(recipes, names), 0)
-  pack = packs.open(file)
-  bench = benches.parse(pack, typed)
-  printed = report.write(pack, bench, 0, search.find(pack, bench.tray, 0))
+  printed = with_bench(recipes, names_header + name_rows.join("\n"), 0, typed, (pack, bench) => {
+    report.write(pack, bench, 0, search.find(pack, bench.tray, 0))
+  })
+
   printed.cut_text("\n\n").0.lines().map(line => "{line}")
 }
 

@@ -1,6 +1,5 @@
-import ./aliases
-import ./catalogs
 import ./piles { Limit, Piece, Pile, bench_of, csv_of, plain_differences }
+import ./setups { names_header, with_bench }
 import ./wards { Few, Ward }
 
 // A recipe as the report shows it, with what the bench holds after its changes are followed.
@@ -30,15 +29,18 @@ fn follow(printed: Str, bench: Pile) -> List<Followed> {
 
 fn number(word: Str) -> Int { word.to_int() else panic("expected a number") }
 
+fn report_on(recipes: [Pile], bench: Pile, limit: Size, top: Top? = none) -> Text {
+  with_bench(csv_of(recipes), names_header, limit, bench_of(bench), (pack, typed) => {
+    write(pack, typed, limit, search.find(pack, typed.tray, limit), top)
+  })
+}
+
 test "the printed changes make each close recipe, and ties are marked" (
   recipes: List<Pile>,
   bench: Pile,
   limit: Limit,
 ) {
-  file = packs.encode(catalogs.parse(csv_of(recipes)), limit)
-  pack = packs.open(file)
-  typed = benches.parse(pack, bench_of(bench))
-  shown = follow(write(pack, typed, limit, search.find(pack, typed.tray, limit)), bench)
+  shown = follow(report_on(recipes, bench, limit), bench)
 
   distances = recipes.filter(pile => pile.size > 0).map(pile => plain_differences(bench, pile))
   expect shown.map(found => plain_differences(bench, recipes[found.recipe]))
@@ -56,12 +58,8 @@ test "a top keeps the closest recipes and their ties as they were, and counts th
   limit: Limit,
   top: Few,
 ) {
-  file = packs.encode(catalogs.parse(csv_of(recipes)), limit)
-  pack = packs.open(file)
-  typed = benches.parse(pack, bench_of(bench))
-  findings = search.find(pack, typed.tray, limit)
-  full = write(pack, typed, limit, findings)
-  short = write(pack, typed, limit, findings, top)
+  full = report_on(recipes, bench, limit)
+  short = report_on(recipes, bench, limit, top)
 
   found = follow(full, bench)
   kept = found.filter(each => found.first_items(top).any(best => best.heading == each.heading))
@@ -81,12 +79,11 @@ test "the whole report is the model's, however names and quantities are typed" (
   top: Few,
 ) {
   limit = allowed * ward.scale.factor
-  file = packs.encode(catalogs.parse(ward.csv(), aliases.parse(ward.names_csv())), limit)
-  pack = packs.open(file)
-  bench = benches.parse(pack, ward.bench())
-  findings = search.find(pack, bench.tray, limit)
-  expect write(pack, bench, limit, findings) == ward.report(limit, findings.checked)
-  expect write(pack, bench, limit, findings, top) == ward.report(limit, findings.checked, top)
+  with_bench(ward.csv(), ward.names_csv(), limit, ward.bench(), (pack, bench) => {
+    findings = search.find(pack, bench.tray, limit)
+    expect write(pack, bench, limit, findings) == ward.report(limit, findings.checked)
+    expect write(pack, bench, limit, findings, top) == ward.report(limit, findings.checked, top)
+  })
 }
 
 table Invisible    | text: Str {
@@ -126,13 +123,13 @@ test "invisible characters in names, or anywhere on the bench, don't change how 
   on_bench: Pattern,
 ) {
   limit = allowed * ward.scale.factor
-  names = aliases.parse(pasted(ward.names_csv(), in_names))
-  file = packs.encode(catalogs.parse(pasted(ward.csv(), in_names), names), limit)
-  pack = packs.open(file)
-  bench = benches.parse(pack, sprinkled(ward.bench(), on_bench, _ => true))
-  findings = search.find(pack, bench.tray, limit)
-
-  var seen = write(pack, bench, limit, findings)
-  for unseen in Invisible.all { seen = seen.replace(unseen.text, "") }
-  expect seen == ward.report(limit, findings.checked)
+  recipes = pasted(ward.csv(), in_names)
+  names = pasted(ward.names_csv(), in_names)
+  typed = sprinkled(ward.bench(), on_bench, _ => true)
+  with_bench(recipes, names, limit, typed, (pack, bench) => {
+    findings = search.find(pack, bench.tray, limit)
+    var seen = write(pack, bench, limit, findings)
+    for unseen in Invisible.all { seen = seen.replace(unseen.text, "") }
+    expect seen == ward.report(limit, findings.checked)
+  })
 }

@@ -1,11 +1,10 @@
-import ./benches
-import ./catalogs
 import ./piles { Limit, Pile, bench_of, csv_of, plain_differences, recipe_name }
+import ./setups { names_header, with_bench }
 
 fn search_among(recipes: [Pile], bench: Pile, limit: Size, packed_for: Size) -> Findings {
-  file = packs.encode(catalogs.parse(csv_of(recipes)), packed_for)
-  pack = packs.open(file)
-  find(pack, benches.parse(pack, bench_of(bench)).tray, limit)
+  with_bench(csv_of(recipes), names_header, packed_for, bench_of(bench), (pack, typed) => {
+    find(pack, typed.tray, limit)
+  })
 }
 
 test "a search agrees with comparing every recipe, whatever the pack was indexed for" (
