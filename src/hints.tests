@@ -42,6 +42,37 @@ test "five hints are all printed, and the rest are counted" {
     == names[..5].map(name => "Did you mean: {name}") + rest
 }
 
+// A row of the names file. If `is_in_recipe`, a recipe has the instrument by its other name.
+data NameRow<T> { other: T, main: T, is_in_recipe: Bool }
+
+fn NameRow.map<T, U>(self, f: fn(T) -> U) -> NameRow<U> {
+  NameRow { other: f(@other), main: f(@main), is_in_recipe: @is_in_recipe }
+}
+
+// What to pack, and the main name that each known name then stands for.
+data Known<T: Key> { in_recipes: List<Text>, name_rows: List<Text>, main_names: Map<T, T> }
+
+// Leaves out any row that has the `unknown` name, or one from an earlier row. `spell` writes a name
+// in one of two ways, and the second is for the names file's `name` column.
+fn known_from<T: Key + Copy>(
+  rows: [NameRow<T>],
+  unknown: T?,
+  spell: fn(T, Int) -> Text,
+) -> Known<T> {
+  var known = Known<T> { in_recipes: ["Unrelated"], name_rows: [], main_names: Map() }
+  for row in rows {
+    if [row.main, row.other].any(name => name == unknown or known.main_names.has(name)) { continue }
+    known.main_names[row.main] = row.main
+    known.main_names[row.other] = row.main
+    known.name_rows.push("{spell(row.other, 1)},{spell(row.main, 0)}")
+    if row.is_in_recipe { known.in_recipes.push(spell(row.other, 0)) }
+  }
+
+  known
+}
+
+fn Known.hints_for(self, typed: Str) -> List<Text> { hints_for(typed, @in_recipes, @name_rows) }
+
 // The letters are in order. Each has two ways to be typed.
 table Letter | ways: [Str; 2] {
   a          | ["a", "A\u{200b}"]
@@ -54,7 +85,6 @@ table Letter | ways: [Str; 2] {
 type Slip = add(u8, Letter) | drop(u8) | change(u8, Letter)
 type Slips = List<Slip> where it.size <= 3
 type Letters = List<Letter> where 1 <= it.size <= 7
-data Drawn { main: Slips, other: Slips, is_in_recipe: Bool }
 
 fn slipped(take letters: List<Letter>, slips: [Slip]) -> List<Letter> {
   for slip in slips {
@@ -96,22 +126,16 @@ fn plain_hints(lead: Str, character_count: Int, known: [(Int, Text)]) -> List<Te
   lines
 }
 
-test "the hints are those of a plain search" (typed: Letters, drawn: List<Drawn>, is_upper: Bool) {
-  var main_names = Map<List<Letter>, List<Letter>>()
-  var in_recipes: List<Text> = ["Unrelated"], name_rows = List<Text>()
-  for instrument in drawn {
-    main = slipped(typed, instrument.main)
-    other = slipped(typed, instrument.other)
-    if [main, other].any(name => name == typed or main_names.has(name)) { continue }
-    main_names[main] = main
-    main_names[other] = main
-    name_rows.push("{written(other, 1)},{written(main, 0)}")
-    if instrument.is_in_recipe { in_recipes.push(written(other, 0)) }
-  }
-
-  known = main_names.map((name, main) => (plain_distance(typed, name), written(main, 0)))
-  expected = plain_hints("Did you mean:", typed.size, known)
-  expect hints_for("3 x {written(typed, Int(is_upper))}", in_recipes, name_rows) == expected
+test "the hints are those of a plain search" (
+  typed: Letters,
+  drawn: List<NameRow<Slips>>,
+  is_upper: Bool,
+) {
+  rows = drawn.map(row => row.map(slips => slipped(typed, slips)))
+  known = known_from(rows, typed, (letters, way) => written(letters, way))
+  needed = known.main_names.map((name, main) => (plain_distance(typed, name), written(main, 0)))
+  expected = plain_hints("Did you mean:", typed.size, needed)
+  expect known.hints_for("3 x {written(typed, Int(is_upper))}") == expected
 }
 
 table Number | typed: Str   | quantity: Int? {
@@ -132,7 +156,6 @@ table Stem | text: Str {
 
 // Known and unknown names have the same few parts, so one is often another with a number added.
 data Phrase { before: Number?, after: Number? }
-data Row { main: Phrase, other: Phrase, main_stem: Stem, is_in_recipe: Bool }
 
 fn Phrase.around(self, name: Str) -> Text {
   [@before?.typed, name, @after?.typed].filter_map(part => part).join(" ")
@@ -141,24 +164,19 @@ fn Phrase.around(self, name: Str) -> Text {
 test "a count that's typed beside a known name is in the last hint, with the main name" (
   stem: Stem,
   typed: Phrase,
-  rows: List<Row>,
+  drawn: List<(NameRow<Phrase>, Stem)>,
 ) {
-  var main_names = Map<Text, Text>()
-  var in_recipes: List<Text> = ["Unrelated"], name_rows = List<Text>()
   line = typed.around(stem.text)
-  for row in rows {
-    main = row.main.around(row.main_stem.text)
-    other = row.other.around(stem.text)
-    if [main, other].any(name => name == line or main_names.has(name)) { continue }
-    main_names[main] = main
-    main_names[other] = main
-    name_rows.push("{other},{main}")
-    if row.is_in_recipe { in_recipes.push(other) }
-  }
+  rows = drawn.map(((row, main_stem)) => NameRow {
+    other: row.other.around(stem.text),
+    main: row.main.around(main_stem.text),
+    is_in_recipe: row.is_in_recipe,
+  })
 
+  known = known_from(rows, line, (name, _) => name)
   var in_front = List<Text>(), behind = List<Text>()
   counts = Number.all.map(number => (number.typed, number.quantity)) + [("40117", 40_117)]
-  for name, main in main_names {
+  for name, main in known.main_names {
     for (number, valid) in counts {
       quantity = valid else continue
       hint = "For a quantity, write: {quantity} x {main}"
@@ -167,7 +185,7 @@ test "a count that's typed beside a known name is in the last hint, with the mai
     }
   }
 
-  printed = hints_for(line.upper_ascii().replace(" ", " \t"), in_recipes, name_rows)
+  printed = known.hints_for(line.upper_ascii().replace(" ", " \t"))
   spellings = printed.filter(hint => not hint.starts_with("For a quantity"))
   expect printed == spellings + (in_front + behind).first_items(1)
 }
@@ -181,6 +199,7 @@ table Start | text: Str {
   symbol    | "10 × "
 }
 
+// A line of the bench, or a known name that looks like one.
 data Entry { start: Start, stem: Stem }
 
 fn Entry.text(self) -> Text { "{@start.text}{@stem.text}" }
@@ -193,17 +212,11 @@ fn plain_hints_for(lead: Str, typed: Str, main_names: Map<Text, Text>) -> List<T
 }
 
 test "a name's first line gets hints as a whole, if it had a quantity" (
-  rows: List<(Entry, Entry)>,
+  drawn: List<NameRow<Entry>>,
   entries: List<Entry>,
 ) {
-  var main_names = Map<Text, Text>(), name_rows = List<Text>()
-  for (other, main) in rows {
-    if [main, other].any(name => main_names.has(name.text())) { continue }
-    main_names[main.text()] = main.text()
-    main_names[other.text()] = main.text()
-    name_rows.push("{other.text()},{main.text()}")
-  }
-
+  known = known_from(drawn.map(row => row.map(entry => entry.text())), none, (name, _) => name)
+  main_names = known.main_names
   var bench = "", seen = Set<Stem>(), expected = List<Text>()
   for entry in entries {
     if main_names.has(entry.text()) or main_names.has(entry.stem.text) { continue }
@@ -216,7 +229,7 @@ test "a name's first line gets hints as a whole, if it had a quantity" (
     }
   }
 
-  expect hints_for(bench, ["Unrelated"], name_rows) == expected
+  expect known.hints_for(bench) == expected
 }
 
 test "a whole line's hints come last, and are cut after five of their own" {
