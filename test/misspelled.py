@@ -1,38 +1,21 @@
 #!/usr/bin/env python3
 """Times the built program, $PROGRAM, on 100,000 known names and 20 misspelled lines."""
-import os
-import resource
-import subprocess
+from timing import pack, run
 
 NAME_COUNT = 100_000
 LINE_COUNT = 20
 LONG = "P\u00e9an forceps, curved, stainless steel, 12.5 cm, reference"
 
 
-def run(arguments, typed=""):
-    """Returns how the program ended, and its CPU seconds, which a busy machine affects least."""
-    before = sum(resource.getrusage(resource.RUSAGE_CHILDREN)[:2])
-    command = [os.environ["PROGRAM"], *arguments]
-    result = subprocess.run(command, input=typed, capture_output=True, encoding="utf-8")
-    return result, sum(resource.getrusage(resource.RUSAGE_CHILDREN)[:2]) - before
-
-
 def check(title, rows, hints):
     """`rows` is the names file, and `hints` has the lines to expect under each misspelled name."""
-    with open("recipes.csv", "w", encoding="utf-8") as file:
-        file.write("recipe,instrument,quantity\n")
-        file.writelines(f'Set {at // 50},"{name}",1\n' for at, (name, _) in enumerate(rows))
-    with open("names.csv", "w", encoding="utf-8") as file:
-        file.write("name,instrument\n")
-        file.writelines(f'"{name}","{main}"\n' for name, main in rows)
-    packed, _ = run(["pack", "recipes.csv", "-o", "trays", "--names", "names.csv"])
-    assert packed.returncode == 0, packed
+    pack([(f"Set {at // 50}", name, 1) for at, (name, _) in enumerate(rows)], rows)
 
     expected = f"On the bench: {LINE_COUNT} pieces"
     for typed, lines in hints.items():
         expected += f"\nIn no recipe, so check the spelling: 1 x {typed}"
         expected += "".join(f"\n  {line}" for line in lines)
-    found, seconds = run(["find", "trays"], "\n".join(hints))
+    found, seconds = run("find", "trays", typed="\n".join(hints))
     assert (found.returncode, found.stdout.partition("\n\n")[0]) == (1, expected), found
     print(f"{title}: {1000 * seconds:.0f} ms")
     assert seconds < 1, "find should answer within a second"
