@@ -11,6 +11,7 @@ import subprocess
 from pathlib import Path
 
 SUMMARY = b"Packed 1 recipe and 1 instrument, indexed for up to 6 differences.\n"
+NOTES = b"notes\n"
 STREAMS = [{"stdout"}, {"stderr"}, {"stdout", "stderr"}]
 
 
@@ -26,14 +27,29 @@ def names_for(fd, streams):
     return [f"/dev/fd/{fd}"] + [name for stream in sorted(streams) for name in names[stream]]
 
 
+def expected_ending(recipes, before, name, streams):
+    """Returns the exit code, and how a failure's message starts."""
+    if recipes == "bad.csv":
+        return 2, "tray: bad.csv: line 2: "
+    if before == NOTES:
+        return 2, f"tray: {name}: it isn't a pack"
+    if before and streams and name != "out":
+        return 2, f"tray: {name}: the pack would be added to a file"
+    # The runtime doesn't save through a link of the user's to a standard stream.
+    if streams and name == "link":
+        return 3, "tray: link: access is denied"
+    return 0, ""
+
+
 def check_files(good):
-    """The modes are a shell's `>>` and `<>`. On an empty file, the second is also its `>`."""
+    """The modes are a shell's `>>`, `<>` and `>`, which always starts with an empty file."""
     out = Path("out")
     out.touch()
     os.symlink(out, "link")
-    contents = [b"", good * 2, b"notes\n"]
-    cases = itertools.product(["good.csv", "bad.csv"], contents, ["ab", "r+b"], [set(), *STREAMS])
-    for recipes, before, mode, streams in cases:
+    contents = [b"", good, good * 2, b"TRAYS\x01", NOTES]
+    starts = [*itertools.product(contents, ["ab", "r+b"]), (b"", "wb")]
+    cases = itertools.product(["good.csv", "bad.csv"], starts, [set(), *STREAMS])
+    for recipes, (before, mode), streams in cases:
         with open(out, mode) as file:
             names = ["link", *names_for(file.fileno(), streams), "out"]
         for name in names:
@@ -42,20 +58,16 @@ def check_files(good):
                 result = pack(recipes, name, file.fileno(), streams)
             case = (result, before[:6], mode, streams)
 
-            is_added = before and streams and name != "out"
-            if recipes == "bad.csv" or before == b"notes\n" or is_added:
-                assert result.returncode == 2, case
-            else:  # The runtime doesn't save through a link of the user's to a standard stream.
-                assert result.returncode == (3 if streams and name == "link" else 0), case
-
-            if result.returncode == 0:
+            exit_code, message = expected_ending(recipes, before, name, streams)
+            assert result.returncode == exit_code, case
+            if exit_code == 0:
                 assert out.read_bytes() == good, case
                 assert result.stderr == (None if "stderr" in streams else SUMMARY), case
             elif before or "stderr" not in streams:
                 assert out.read_bytes() == before, case
-                assert "stderr" in streams or b"tray: " in result.stderr, case
+                assert "stderr" in streams or message.encode() in result.stderr, case
             else:
-                assert b"tray: " in out.read_bytes(), case
+                assert message.encode() in out.read_bytes(), case
 
 
 def check_pipes(good):
@@ -111,6 +123,7 @@ def main():
     check_emptied_file()
     check_replaced_file(good)
     check_terminal()
+    assert pack("good.csv", "/dev/null").returncode == 0
 
 
 main()

@@ -1,5 +1,6 @@
 #!/bin/sh
 # Tests the output and exit codes of the built program, $PROGRAM. It runs in an empty folder.
+# redirects.py covers packs that are sent to a stream or through a link.
 set -eu
 
 # Runs a command, saves what it prints in the files out and err, and checks its exit code.
@@ -27,38 +28,6 @@ expect_text out 'add    1 x Clamp'
 
 echo '9 x Saw' | expect_exit 1 "$PROGRAM" find trays
 expect_text out 'found none'
-
-# A pack that's sent down a pipe is the same as one that's saved.
-"$PROGRAM" pack recipes.csv -o /dev/stdout 2> err | cat > piped
-cmp piped trays
-expect_exit 0 "$PROGRAM" pack recipes.csv -o /dev/stdout
-cmp out trays
-expect_exit 0 "$PROGRAM" pack recipes.csv -o /dev/null
-
-# A pack isn't added to the end of another.
-cp trays old.pack
-expect_exit 2 sh -c '"$0" pack recipes.csv -o /dev/stdout >> old.pack' "$PROGRAM"
-expect_text err '/dev/stdout: the pack would be added to a file'
-cmp old.pack trays
-
-# The summary is left out if it would end up in the pack.
-expect_exit 0 sh -c '"$0" pack recipes.csv -o /dev/stdout > new.pack 2>&1' "$PROGRAM"
-cmp new.pack trays
-
-# A file that isn't a pack is left alone, however it's reached.
-cp recipes.csv master.csv
-ln -s master.csv link
-for name in master.csv link /dev/fd/3; do
-  expect_exit 2 "$PROGRAM" pack recipes.csv -o "$name" 3>> master.csv
-  expect_text err "$name: it isn't a pack"
-  cmp master.csv recipes.csv
-done
-
-# A pack is replaced through a link.
-printf 'TRAYS\001' > old
-ln -s old current
-expect_exit 0 "$PROGRAM" pack recipes.csv -o current
-cmp old trays
 
 # Runs a command whose standard output is a pipe that nobody reads any more.
 into_closed_pipe() {
