@@ -49,9 +49,8 @@ These are the ones that neither SPEC.md nor README.md gives.
 ### The bench
 - Any of Unicode's line breaks ends a line, including a CR by itself. Invisible characters are ignored
   anywhere, even in a quantity. An empty bench is refused.
-- Every name in the recipes or the names file is a known name. A line that's a whole known name, such
-  as `1 x 2 forceps`, is one of that instrument. If it could also be a quantity of another known name,
-  it's refused, unless both readings are one piece of the same instrument.
+- A line that's a whole known name, such as `1 x 2 forceps`, is refused if it could also be a quantity of
+  another known name, unless both readings are one piece of the same instrument.
 - An unknown name counts as a piece to remove, and so does an instrument that's only in the names
   file. Both kinds are ordered by where they first come on the bench. The second kind gets no hints,
   and isn't one of the 100 unknown names that do.
