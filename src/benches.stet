@@ -153,9 +153,16 @@ spec fn is_keyed_by_name(strays: Map<Text, Stray>) -> Bool {
   every key, stray in strays { stray.name().key == key }
 }
 
+// Whether no known name is taken for an unknown one.
+spec fn are_truly_unknown(strays: [Stray], pack: Pack) -> Bool {
+  every stray in strays {
+    if stray is :unknown(line) { pack.find_instrument(line.name) returns none }
+  }
+}
+
 fn parse_item(pack: Pack, typed: Str, edit strays: Map<Text, Stray>) -> Item {
-  proved require is_keyed_by_name(strays)
-  claim is_keyed_by_name(strays)
+  proved require is_keyed_by_name(strays), are_truly_unknown(strays.values(), pack)
+  claim is_keyed_by_name(strays) and are_truly_unknown(strays.values(), pack)
   claim every names: List<Name> {
     if pack.has_instruments(names) { never fails Unreadable }
   }
@@ -203,6 +210,7 @@ fn parse_lines(pack: Pack, lines: [Str]) -> Bench {
 
   claim if succeeds { result.is_total_of(filled(lines), pack) }
   claim if succeeds { result.strays.all_distinct(stray => stray.name().key) }
+  claim if succeeds { are_truly_unknown(result.strays, pack) }
   claim if succeeds {
     every item in result.tray.items {
       item.instrument <= pack.instrument_count() + result.strays.size
@@ -212,7 +220,7 @@ fn parse_lines(pack: Pack, lines: [Str]) -> Bench {
   var totals = Map<Size, Quantity>(), strays = Map<Text, Stray>()
   spec var seen = List<Item>()
   for at, typed in lines {
-    invariant is_keyed_by_name(strays)
+    invariant is_keyed_by_name(strays) and are_truly_unknown(strays.values(), pack)
     invariant are_items_for(seen, filled(lines[..at]), pack, strays.values())
     invariant every instrument: Size {
       total_of(totals, instrument) == quantity_of(seen, instrument)
@@ -260,6 +268,7 @@ pub fn parse(pack: Pack, input: [u8]) -> Bench {
 
   claim if succeeds { result.is_total_of(filled(plain_text(input).lines()), pack) }
   claim if succeeds { result.strays.all_distinct(stray => stray.name().key) }
+  claim if succeeds { are_truly_unknown(result.strays, pack) }
 
   parse_lines(pack, plain_text(input).lines())
 }
